@@ -1,0 +1,55 @@
+// The facts that a report is worked out from: the script breakdown, and each day's scene notes.
+import ./pages { Eighths }
+
+// A scene's name in the script, such as "12A".
+pub type SceneNumber = Text
+
+pub data Scene { length: Eighths, description: Text = "" }
+
+pub type Script { pub readonly scenes: Map<SceneNumber, Scene>, pub readonly length: Eighths }
+  claim @length == @scenes.values().sum(scene => scene.length)
+
+// What was shot of one scene.
+pub data Note { shot: Eighths, is_complete: Bool, remarks: List<Text> = [] }
+
+// One note for each scene that was worked on, in the order that they were first noted.
+pub type Day { pub readonly notes: Map<SceneNumber, Note> }
+
+pub table Problem | message: Str {
+  repeated_scene  | "this scene is already in the breakdown"
+  too_many_pages  | "there are too many pages to add up"
+}
+
+pub fn Script.new() -> Script { Script { scenes: Map(), length: 0 } }
+
+pub fn Script.add(edit self, number: Str, take scene: Scene) {
+  if @scenes.has(number) { fail Problem.repeated_scene }
+  @length = @length.checked_add(scene.length) else fail Problem.too_many_pages
+  @scenes[number] = scene
+}
+
+pub fn Day.new() -> Day { Day { notes: Map() } }
+
+// A scene may be noted several times in a day, as when the unit goes back to it after lunch. Its
+// pages then add up, and it's complete if any of the notes says so.
+pub fn Day.add(edit self, number: Str, note: Note) {
+  claim if succeeds {
+    @shot(number) == (old self).shot(number) + note.shot
+      and @completes(number) == ((old self).completes(number) or note.is_complete)
+  }
+
+  claim every other: Text {
+    other == number or @notes.get(other) == (old @notes).get(other)
+  }
+
+  edit merged = @notes.get_or_insert(number, Note { shot: 0, is_complete: false })
+  merged.shot = merged.shot.checked_add(note.shot) else fail Problem.too_many_pages
+  merged.is_complete = merged.is_complete or note.is_complete
+  merged.remarks.extend(note.remarks)
+}
+
+pub fn Day.shot(self, number: Str) -> Eighths { @notes.get(number)?.shot else 0 }
+
+pub fn Day.completes(self, number: Str) -> Bool {
+  @notes.get(number) is some(note) and note.is_complete
+}
