@@ -1,0 +1,110 @@
+// Reads the breakdown and the scene notes, which are CSV files with a row of headings.
+import csv
+import unicode
+import ./input { Mistake }
+import ./pages { Eighths }
+import ./shoot { Day, Note, Scene, SceneNumber, Script }
+
+// A row's cells by their headings. It has every heading, even if the row was cut short.
+type Row { line: Int, cells: Map<Text, Text> }
+
+pub fn read_breakdown(text: Str) -> Script {
+  var script = Script.new()
+  for row in read_rows(text, required: ["scene"]) {
+    number = row.scene_number()
+    scene = Scene { length: row.page_count(), description: row.cell("description") }
+    script.add(number, scene) catch problem { fail row.mistake(problem.message) }
+  }
+
+  if script.scenes.is_empty() { fail Mistake { line: none, message: "there are no scenes" } }
+  script
+}
+
+pub fn read_notes(text: Str) -> Day {
+  var day = Day.new()
+  for row in read_rows(text, required: ["scene", "complete"]) {
+    number = row.scene_number()
+    var note = Note { shot: row.page_count(), is_complete: row.is_complete() }
+    if not row.cell("remarks").is_empty() { note.remarks.push(row.cell("remarks")) }
+    day.add(number, note) catch problem { fail row.mistake(problem.message) }
+  }
+
+  day
+}
+
+fn read_rows(text: Str, required: [Str]) -> List<Row> {
+  var reader = csv.reader(text, csv.guess_separator(text)), rows = List<Row>()
+  headings = (next_cells(edit reader) else []).map(cell => cell.lower_ascii())
+  check_headings(headings, required)
+
+  while next_cells(edit reader) is some(cells) {
+    var row = Row { line: reader.line, cells: Map() }
+    for at, heading in headings { row.cells[heading] = cells.get(at) else "" }
+    if cells.size > headings.size {
+      fail row.mistake("there are more cells than headings, so a comma may need quotes around it")
+    }
+
+    rows.push(row)
+  }
+
+  rows
+}
+
+// Returns the next row that isn't blank, without the empty cells that a spreadsheet pads it with.
+fn next_cells(edit reader: csv.Reader) -> List<Text>? {
+  while reader.next() catch e { fail Mistake { line: e.line, message: "{e.kind.message()}" } } {
+    var cells = reader.row.map(cell => input.one_line(cell))
+    last_filled = cells.find_last_where(cell => not cell.is_empty()) else continue
+    cells.truncate(last_filled + 1)
+    return cells
+  }
+
+  none
+}
+
+fn check_headings(headings: [Text], required: [Str]) {
+  for heading in required {
+    if not headings.has(heading) {
+      fail Mistake { line: none, message: "the first row needs the heading \"{heading}\"" }
+    }
+  }
+
+  if headings.has("pages") == headings.has("eighths") {
+    fail Mistake { line: none, message: `the first row needs either "pages" or "eighths"` }
+  }
+
+  var seen = Set<Text>()
+  for heading in headings {
+    if not heading.is_empty() and not seen.add(heading) {
+      fail Mistake { line: none, message: "the heading \"{heading}\" appears twice" }
+    }
+  }
+}
+
+fn Row.mistake(self, message: Str) -> Mistake { Mistake { line: @line, message } }
+
+// A column that the sheet doesn't have is as good as empty.
+fn Row.cell(self, heading: Str) -> Str { @cells.get(heading) else "" }
+
+fn Row.scene_number(self) -> SceneNumber {
+  if @cell("scene").is_empty() { fail @mistake("the scene is missing") }
+  unicode.upper(@cell("scene"))
+}
+
+fn Row.page_count(self) -> Eighths {
+  if @cells.get("eighths") is some(eighths) {
+    return pages.parse_eighths(eighths)
+      else fail @mistake("expected a number of eighths such as 19, not \"{eighths}\"")
+  }
+
+  pages.parse(@cell("pages"))
+    else fail @mistake("expected pages such as 2 3/8, 3/8 or 2, not \"{@cell("pages")}\"")
+}
+
+fn Row.is_complete(self) -> Bool {
+  match @cell("complete").lower_ascii() {
+    "yes" | "y" => true
+    "no" | "n" => false
+    else => fail @mistake("expected yes or no under \"complete\", not \"{@cell("complete")}\"")
+  }
+}

@@ -1,0 +1,68 @@
+fn breakdown_mistake(text: Str) -> Mistake? {
+  _ = read_breakdown(text) catch mistake { return mistake }
+  none
+}
+
+fn notes_mistake(rows: Str) -> Mistake? {
+  _ = read_notes("scene,pages,complete\n{rows}") catch mistake { return mistake }
+  none
+}
+
+test "a breakdown gives lengths in eighths or in pages" {
+  script = read_breakdown(
+    each(
+      "scene,eighths,description\n12A,19,INT. KITCHEN\n13,4\n",
+      "description,pages,scene,cast\nINT. KITCHEN,2 3/8,12A,Mara\n,4/8,13,\n",
+    )
+  )
+  expect script.scenes.keys() == ["12A", "13"]
+  expect script.scenes["12A"] == Scene { length: 19, description: "INT. KITCHEN" }
+  expect script.length == 23
+}
+
+test "a spreadsheet's export is read as it comes" {
+  day = read_notes(
+    "\u{feff}Scene;Pages;Complete;Remarks;;\r\n;;;;;\r\n 12a ;1 1/8;YES;\"rain,\r\nthen sun\";;\r\n"
+  )
+  expect day.notes.keys() == ["12A"]
+  expect day.notes["12A"] == Note { shot: 9, is_complete: true, remarks: ["rain, then sun"] }
+}
+
+test "a day may have no notes" { expect read_notes("scene,pages,complete\n").notes.is_empty() }
+
+test "a scene's letter may be in either case" {
+  expect read_notes("scene,eighths,complete\n4a,1,n\n4A,2,y").notes["4A"].shot == 3
+  expect breakdown_mistake("scene,eighths\n4a,1\n4A,2")
+    == Mistake { line: 3, message: "this scene is already in the breakdown" }
+}
+
+test "mistakes in the headings are explained" {
+  expect breakdown_mistake(each("", "1,19\n"))?.message == `the first row needs the heading "scene"`
+  expect breakdown_mistake(each("scene,length\n", "scene,pages,eighths\n"))?.message
+    == `the first row needs either "pages" or "eighths"`
+  expect breakdown_mistake("scene,pages,Pages\n")?.message == `the heading "pages" appears twice`
+  expect breakdown_mistake("scene,pages\n")?.message == "there are no scenes"
+  expect read_notes("scene,pages\n") fails Mistake {
+    message: `the first row needs the heading "complete"`,
+    ..,
+  }
+}
+
+test "a mistake in a row is explained, with its line" {
+  expect notes_mistake("1,2,no\n\n,2,no") == Mistake { line: 4, message: "the scene is missing" }
+  expect notes_mistake("1,8-Mar,no")?.message
+    == `expected pages such as 2 3/8, 3/8 or 2, not "8-Mar"`
+  expect notes_mistake("1,2")?.message == `expected yes or no under "complete", not ""`
+  expect notes_mistake("1,2,no,3")?.message
+    == "there are more cells than headings, so a comma may need quotes around it"
+  expect notes_mistake("1,\"2,no") == Mistake { line: 2, message: "a quote isn't closed" }
+  expect breakdown_mistake("scene,eighths\n1,-3")?.message
+    == `expected a number of eighths such as 19, not "-3"`
+}
+
+test "damaged notes are read or refused, and never crash" (position: u16, new_byte: u8?) {
+  var sheet = copy "scene,pages,complete,remarks\n12A,2 3/8,yes,\"a, b\"\n3,1,n\n".bytes
+  index = Int(position) % sheet.size
+  if new_byte is some(byte) { sheet[index] = byte } else { sheet.truncate(index) }
+  _ = read_notes(sheet.utf8_lossy()) catch _ { return }
+}
