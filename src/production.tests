@@ -1,0 +1,38 @@
+fn mistake_in(text: Str) -> Mistake? {
+  _ = read(text) catch mistake { return mistake }
+  none
+}
+
+test "a production has a title, a sender and producers" {
+  production = read("""
+    \u{feff}Title: Home: Part 2\r
+    from: Sam Okafor <sam@example.com>
+
+    To: "Raman, Priya" <priya@example.com>
+    TO : lee@example.com
+    """)
+  expect production.title == "Home: Part 2"
+  expect production.sender.name == "Sam Okafor"
+  expect production.producers.map(to => "{to.name}|{to.address.as_str()}")
+    == ["Raman, Priya|priya@example.com", "|lee@example.com"]
+}
+
+test "two producers on a line are refused, so that neither is left out" {
+  to = each(
+    "a@example.com, b@example.com",
+    "a@example.com, Bo <b@example.com>",
+    "Al <a@example.com>, b@example.com",
+    "Al <a@example.com>, Bo <b@example.com>",
+  )
+  expect mistake_in("Title: Home\nFrom: sam@example.com\nTo: {to}")?.line == 3
+}
+
+test "other mistakes are explained" {
+  expect mistake_in("From: Sam")?.message
+    == `expected one address, such as Ann Lee <ann@example.com>, not "Sam"`
+  expect mistake_in(each("Title:", "Cc: a@example.com", "Home"))
+    == Mistake { line: 1, message: "expected Title:, From: or To: and a value" }
+  expect mistake_in(each("", "Title: A\nTitle: B"))?.message == "there has to be one Title: line"
+  expect mistake_in("Title: A")?.message == "there has to be one From: line"
+  expect mistake_in("Title: A\nFrom: a@example.com")?.message == "there has to be a To: line"
+}
