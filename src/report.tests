@@ -76,3 +76,102 @@ test "a pickup that's marked as not complete doesn't reopen its scene" {
   expect report.scenes_in(:pickups) == ["1"]
   expect report.body().contains("Today: 0/8\nBefore today: 1 0/8\n")
 }
+
+// There are few scenes, so that notes often name the same one. The breakdown has the first three.
+type Number = Int where 0 <= it <= 3
+type Count = Int where 0 <= it <= 20
+data Jotting { scene: Number, shot: Count, is_complete: Bool }
+
+fn in_pages(eighths: Int) -> Text {
+  var whole = 0, rest = eighths
+  while rest >= 8 {
+    whole += 1
+    rest -= 8
+  }
+
+  if whole > 0 { "{whole} {rest}/8" } else { "{rest}/8" }
+}
+
+// The model colors in a scene's eighths one at a time, as on a paper breakdown.
+test "the report matches a simple model" (
+  lengths: [Count; 3],
+  earlier: List<List<Jotting>>,
+  today: List<Jotting>,
+) {
+  var days = copy earlier
+  days.push(today)
+
+  var colored = [0; 3], colored_before = [0; 3], done = [false; 4], done_before = [false; 4]
+  for day in days {
+    colored_before = colored
+    done_before = done
+    for note in day {
+      for _ in 0..note.shot {
+        if note.scene == 3 or done_before[note.scene] { break }
+        if colored[note.scene] < lengths[note.scene] { colored[note.scene] += 1 }
+      }
+
+      if note.is_complete { done[note.scene] = true }
+    }
+  }
+
+  var scenes = "", added = "", pickups = "", listed = Set<Int>()
+  for note in today {
+    scene = note.scene
+    if not listed.add(scene) { continue }
+    shot = in_pages(today.sum(other => if other.scene == scene { other.shot } else { 0 }))
+    status = if done[scene] { "Complete" } else { "Not complete" }
+    if done_before[scene] {
+      pickups.add("Scene {scene}\n  Shot {shot}.\n")
+    } else if scene == 3 {
+      added.add("Scene {scene}\n  Shot {shot}. {status}.\n")
+    } else {
+      earned = in_pages(colored[scene] - colored_before[scene])
+      share = "{in_pages(colored[scene])} of {in_pages(lengths[scene])}"
+      scenes.add("Scene {scene}\n  Shot {shot}, credited {earned}. {status}, at {share}.\n")
+    }
+  }
+
+  left = [0, 1, 2].sum(scene => if done[scene] { lengths[scene] - colored[scene] } else { 0 })
+  shortfall = "The pages remaining include {in_pages(left)} not shot in completed scenes.\n"
+  expected = """
+    PAGES
+    Today: {in_pages(colored.sum() - colored_before.sum())}
+    Before today: {in_pages(colored_before.sum())}
+    Shot so far: {in_pages(colored.sum())}
+    Remaining: {in_pages(lengths.sum() - colored.sum())}
+    Script total: {in_pages(lengths.sum())}
+    {if left > 0 { shortfall } else { "" }}
+    SCENES
+    Completed today: {[0, 1, 2].count(scene => done[scene] and not done_before[scene])}
+    Completed so far: {[0, 1, 2].count(scene => done[scene])} of 3
+
+    TODAY'S SCENES
+    {or_none(scenes)}
+    ADDED SCENES (not in the breakdown, so no credit)
+    {or_none(added)}
+    PICKUPS (completed on an earlier day, so no credit)
+    {or_none(pickups)}
+    """
+
+  report = Report {
+    ..report_of([""]),
+    script: sheets.read_breakdown("scene,eighths\n0,{lengths[0]}\n1,{lengths[1]}\n2,{lengths[2]}"),
+    days: days.map(day => sheets.read_notes(sheet_of(day))),
+  }
+
+  expect report.body().cut_text("\n\n").1 == expected
+}
+
+fn or_none(listing: Str) -> Str {
+  if listing.is_empty() { "None\n" } else { listing }
+}
+
+fn sheet_of(day: [Jotting]) -> Text {
+  var sheet = "scene,pages,complete\n"
+  for note in day {
+    sheet.add("{note.scene},{in_pages(note.shot)},{if note.is_complete { "yes" } else { "no" }}\n")
+  }
+
+  sheet
+}
