@@ -26,6 +26,13 @@ pub fn read_report(shoot: Path, title: Str, wanted: time.Date?) -> Report {
   Report { title, date, script, days }
 }
 
+// Says whether saving to this path would overwrite one of the shoot's files, or add to its notes.
+pub fn is_input(shoot: Path, path: Path) -> Bool {
+  io.is_same_file(path, "{shoot}/production.txt")
+    or io.is_same_file(path, "{shoot}/breakdown.csv")
+    or io.is_within(path, "{shoot}/notes")
+}
+
 // A misnamed file is refused, since passing over it would leave a day's pages out of the totals.
 fn shoot_dates(notes: Path) -> List<time.Date> {
   var dates = List<time.Date>()
