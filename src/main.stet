@@ -1,4 +1,4 @@
-// dpr SHOOT [--date DATE] [--preview] [--out FILE]
+// dpr SHOOT [--date DATE] [--preview] [--out FILE [--edit]]
 import cli
 import io
 import system
@@ -7,21 +7,23 @@ import ./email { Draft }
 import ./folder
 import ./production { Production }
 import ./report { Report }
+import ./review
 
 // Writes a film shoot's daily progress report, as an email to its producers.
 data Options {
   shoot: cli.File,   // the folder with production.txt, breakdown.csv and notes/
   date: time.Date?,  // the day to report on, if not the latest with notes
+  review: Bool,      // open the draft in your editor first (needs --out)
   preview: Bool,     // write only the report's text, and no email
   out: cli.File?,    // save to this file, and don't print
-}
+} where not review or out is not none, "--edit needs --out, since the editor uses the screen"
 
 Options is cli.Cli {
-  shoot as "SHOOT", date as "--date YYYY-MM-DD", out as "-o --out"
+  shoot as "SHOOT", date as "--date YYYY-MM-DD", review as "-e --edit", out as "-o --out"
 }
 
 // The ways that a run can fail. Each one holds the message for the user.
-type Failure = bad_input(Text) | write_failed(Text)
+type Failure = abandoned(Text) | bad_input(Text) | write_failed(Text)
 
 fn read_shoot(options: Options) -> (Production, Report) {
   shoot = options.shoot.path()
@@ -41,7 +43,20 @@ fn warn_of_added_scenes(report: Report) {
   }
 }
 
+fn explain(abandoned: review.Abandoned) -> Text {
+  match abandoned {
+    :no_editor => "neither VISUAL nor EDITOR names an editor"
+    :editor_failed => "the editor ended with an error"
+    :left_in(file) => "the editor ended with an error and left your changes in {file}"
+    :emptied => "the draft is empty"
+  }
+}
+
 fn run(options: Options) {
+  // With --edit, nothing is written unless the review was finished, and the email is of its draft.
+  claim before io.save_or_print(_, _) { not options.review or review.in_editor returned _ }
+  claim before email.write(_, mailed) { not options.review or review.in_editor returned mailed }
+
   (production, report) = read_shoot(options) catch e {
     fail Failure.bad_input(match e {
       folder.BadFile(bad) => bad.message
@@ -51,9 +66,23 @@ fn run(options: Options) {
 
   warn_of_added_scenes(report)
 
-  draft = Draft { subject: report.subject(), body: report.body() }
+  var draft = Draft { subject: report.subject(), body: report.body() }
+  if options.review {
+    draft = review.in_editor(draft) catch e {
+      fail Failure.abandoned(match e {
+        review.Abandoned(why) => explain(why)
+        io.Error(unsaved) => "the draft couldn't be edited ({unsaved.unquoted()})"
+      })
+    }
+  }
+
   output = if options.preview { draft.body } else { email.write(production, draft) }
   io.save_or_print(options.out?.path(), add => add(output)) catch e {
+    // The editor's file is gone by now, so this is the only copy of the changes.
+    if options.review {
+      io.print_error("dpr: here is your draft:\n{review.to_text(draft)}")
+    }
+
     fail Failure.write_failed(e.unquoted())
   }
 }
@@ -66,6 +95,7 @@ fn main() -> u8 {
   options = cli.read<Options>("dpr") catch e { return cli.report(e) }
   run(options) catch failure {
     return match failure {
+      :abandoned(message) => report_error(1, "{message}, so nothing was written")
       :bad_input(message) => report_error(2, message)
       :write_failed(message) => report_error(3, message)
     }

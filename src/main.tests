@@ -170,3 +170,12 @@ test "whatever fails, the saved file is the old one or the new one" with scenari
     check_all_or_nothing("film --preview --out day.txt")
   })
 }
+
+// An editor draws on standard output, which would put its screen into a piped email.
+test "editing needs a file to save to" with scenarios {
+  with_shoot(() => {
+    result = run_command("film --edit")
+    expect result.exit_code == 2 and result.stdout == ""
+    expect result.stderr.contains("--edit needs --out")
+  })
+}

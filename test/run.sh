@@ -31,3 +31,43 @@ expect_text err 'no such file or folder'
 
 expect_exit 0 "$PROGRAM" --help
 expect_text out usage
+
+# The editor's files stay in this folder.
+mkdir drafts
+export TMPDIR="$PWD/drafts"
+unset VISUAL EDITOR
+
+cat > amend <<'END'
+#!/bin/sh
+set -e
+sed 's/^Subject: .*/Subject: Good news/' "$1" > amended
+echo 'We wrapped early.' | cat amended - > "$1"
+END
+chmod +x amend
+
+expect_exit 0 env EDITOR=./amend "$PROGRAM" film --edit --out day.eml
+expect_text day.eml 'Subject: Good news'
+expect_text day.eml 'Shot so far: 2 3/8'
+expect_text day.eml 'We wrapped early.'
+[ -z "$(ls -A drafts)" ]
+
+# An abandoned edit leaves the last email as it was.
+cp day.eml last.eml
+expect_abandoned() {
+  expect_exit 1 env EDITOR="$1" "$PROGRAM" film --edit --out day.eml
+  expect_text err "$2"
+  cmp day.eml last.eml
+}
+
+expect_abandoned '' 'neither VISUAL nor EDITOR names an editor'
+expect_abandoned false 'the editor ended with an error, so nothing was written'
+expect_abandoned 'cp /dev/null' 'the draft is empty'
+
+# Changes aren't lost when the editor or the save fails.
+printf '#!/bin/sh\n./amend "$1"\nexit 1\n' > amend_and_fail
+chmod +x amend_and_fail
+expect_abandoned ./amend_and_fail "left your changes in $TMPDIR/"
+expect_text drafts/*.txt 'We wrapped early.'
+
+expect_exit 3 env EDITOR=./amend "$PROGRAM" film --edit --out nowhere/day.eml
+expect_text err 'We wrapped early.'
