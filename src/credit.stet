@@ -68,6 +68,7 @@ spec fn script_credit(script: Script, days: [Day]) -> Int {
 // The last of `days` is today.
 pub fn totals(script: Script, days: [Day]) -> Totals {
   require days.size > 0
+  claim never panics
   claim result.so_far == script_credit(script, days)
   claim result.before_today == script_credit(script, days[..days.size - 1])
   claim result.before_today + result.today == result.so_far
