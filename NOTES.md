@@ -23,3 +23,25 @@
    fraction when it's under one page.
 6. The email says what the assistant director saved in the editor, and there's no email if the edit
    was abandoned.
+
+## Other rules
+- With no `--date`, the report is for the latest day that has notes, whatever the clock says.
+- A day's number counts the files in notes/ up to its date. A file with only headings is a day on
+  which nothing was shot.
+- A file in notes/ that isn't named like 2027-01-04.csv is refused, apart from hidden files and
+  those that begin with `~$` or end with `~`.
+- A mistake in the notes of that day or an earlier one stops the report. Later days aren't read.
+- Several notes on one scene in a day are listed as one. Their pages add up, and the scene is
+  complete if any of them says so. A later day's "no" doesn't reopen it.
+- Scene numbers ignore case and the spaces around them, and are otherwise exact, so 07 isn't 7.
+  Each of the day's added scenes gets a warning, in case it's a slip.
+- Every day is credited against the breakdown as it is now, so revising it changes earlier totals.
+- The breakdown needs at least one scene, and can't list one twice. A length may be 0.
+- A fraction has to be in eighths, from 0/8 to 7/8. `complete` is yes, no, y or n, in either case.
+- Sheets may be separated by commas, semicolons, tabs or bars. Columns may be in any order, and
+  unknown ones are ignored.
+- The counts of completed scenes leave out added scenes.
+- `--out` replaces its file, even one with an earlier edit, but is refused for one of the inputs.
+- `--edit` needs `--out`. If the draft's `Subject:` line is removed or blank, the usual one is used.
+- If the editor fails after saving, the message says where the changes are. If the email can't be
+  saved after an edit, the draft is printed on standard error.
