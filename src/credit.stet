@@ -34,6 +34,7 @@ pub fn credited(number: Str, length: Eighths, days: [Day]) -> Eighths {
 
   var credit: Eighths = 0, is_open = true
   for at, day in days {
+    // After each day, the credit is what a report on that day would have given.
     invariant credit == min(shot_while_open(number, days[..at]), length)
     invariant is_open == not is_completed(number, days[..at])
 
@@ -48,17 +49,6 @@ pub fn credited(number: Str, length: Eighths, days: [Day]) -> Eighths {
 pub proof fn completed_scenes_earn_no_more(number: Str, length: Eighths, days: [Day], cut: Size) {
   require cut <= days.size, is_completed(number, days[..cut])
   claim credited(number, length, days) == credited(number, length, days[..cut])
-
-  nothing_counts_after_completion(number, days, cut)
-}
-
-proof fn nothing_counts_after_completion(number: Str, days: [Day], cut: Size) {
-  require cut <= days.size, any day in days[..cut] { day.completes(number) }
-  claim shot_while_open(number, days) == shot_while_open(number, days[..cut])
-
-  if cut < days.size {
-    nothing_counts_after_completion(number, days[..days.size - 1], cut)
-  }
 }
 
 spec fn script_credit(script: Script, days: [Day]) -> Int {
