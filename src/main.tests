@@ -16,14 +16,29 @@ fn with_shoot(scene: fn()) {
   scenarios.run(
     main,
     autostart: false,
+    settings: ["EDITOR=vi"],
     files: [
       ("film/production.txt", production_txt),
       ("film/breakdown.csv", "scene,eighths\n1,19\n2,4\n"),
       ("film/notes/2027-01-04.csv", "scene,pages,complete\n1,1,no\n"),
       ("film/notes/2027-01-05.csv", "scene,pages,complete\n1,2,yes\n"),
     ],
+    other_programs: _ => fake_editor(),
     scene,
   )
+}
+
+// Copies the draft to the file "shown". Then it saves the file "typed" over the draft, if there is
+// one, and ends with an error if there's a file "quit".
+fn fake_editor() -> u8 {
+  draft = Env.get("APP_FILE") else panic("std/user names the draft in this variable")
+  {
+    io.save("shown", io.read("{draft}"))
+    if io.exists("typed") { io.save("{draft}", io.read("typed")) }
+    if io.exists("quit") { 1 } else { 0 }
+  } catch e {
+    panic("the editor failed: {e}")
+  }
 }
 
 fn refusal(message: Str) -> CommandResult {
@@ -177,5 +192,113 @@ test "editing needs a file to save to" with scenarios {
     result = run_command("film --edit")
     expect result.exit_code == 2 and result.stdout == ""
     expect result.stderr.contains("--edit needs --out")
+  })
+}
+
+fn subject_of(message: Str) -> Text? { mime.Headers.parse(message).get_text("Subject") }
+
+// Runs the command with an editor that saves `typed`, and returns the file that it wrote.
+fn edited(typed: [u8], options: Str = "") -> Text {
+  write_file("typed", typed)
+  expect run_command("film --edit --out edited {options}") == CommandResult {}
+  read_file("edited") else panic("nothing was written")
+}
+
+// Both the email and the preview have to say all of this, and nothing else.
+fn expect_edit_kept(typed: [u8], subject: Str, body: Str) {
+  expect edited(typed, "--preview") == body
+
+  message = edited(typed)
+  expect subject_of(message) == subject
+
+  // Every line of an email has an ending, even the last.
+  expect text_of(message) == body.trim_suffix("\n") + "\n"
+
+  // A mail server may cut or garble anything else.
+  expect message.is_ascii() and message.split_text("\r\n").all(line => line.size <= 998)
+}
+
+test "the editor is shown the report, and leaving it alone changes nothing" with scenarios {
+  with_shoot(() => {
+    subject = "Home: daily progress report, day 1 (2027-01-04)"
+    body = run_command("film --date 2027-01-04 --preview").stdout
+    expect run_command("film --date 2027-01-04 --edit --out day.eml") == CommandResult {}
+    expect read_file("shown") == "Subject: {subject}\n\n{body}"
+
+    message = read_file("day.eml") else ""
+    expect subject_of(message) == subject
+    expect text_of(message) == body
+  })
+}
+
+test "the email and the preview have all the text that the editor saved" with scenarios {
+  body = each(
+    "Zoë wrapped the CAFÉ — 撮影終了 🎬\n",
+    "Before the dot\n.\nAfter the dot\n..\n.hidden\n",
+    ".\nCafé\n.\n",
+    "x".repeat(5000) + "\n",
+    "é".repeat(2000) + "\n" + "word ".repeat(500) + "\n",
+    "Spaces at the end  \n\ta tab\t\n \n\n\n",
+    "1 + 1 =\n=C3=A9 =3D =\n",
+    "\nTo: press@example.com\nSubject: another\n\nFrom here on\n",
+    "No line ending",
+  )
+  with_shoot(() => expect_edit_kept("Subject: Good news\n\n{body}", "Good news", body))
+}
+
+test "the email has the whole subject that the editor saved" with scenarios {
+  subject = each(
+    "Zoë: día 2 🎬",
+    "=?utf-8?q?not_encoded?=",
+    "x".repeat(2000),
+    "très long ".repeat(200) + "end",
+  )
+  with_shoot(() => expect_edit_kept("Subject: {subject}\n\nDone.\n", subject, "Done.\n"))
+}
+
+// The pieces of text that mail treats specially.
+table Piece   | text: Str {
+  line_ending | "\n"
+  dot         | "."
+  space       | " "
+  tab         | "\t"
+  equals      | "="
+  accent      | "é"
+  emoji       | "🎬"
+  word        | "From"
+  // With a piece or two more, this reaches the place where an encoded line is broken.
+  long_word   | "xxxxxxxxxxxxxxxxxxxxxxxxxxxxxxxxxxxxxxxxxxxxxxxxxxxxxxxxxxxxxxxxxxxxxxxx"
+}
+
+test "any edited text reaches the email" (before: List<Piece>, after: List<Piece>) with scenarios {
+  body = (before + [Piece.word] + after).map(piece => piece.text).join("")
+  with_shoot(() => expect_edit_kept("Subject: Good news\n\n{body}", "Good news", body))
+}
+
+test "an abandoned edit leaves the last email or preview as it was" with scenarios {
+  command = "film --edit --out day.eml " + each("", "--preview")
+  with_shoot(() => {
+    write_file("day.eml", "yesterday's")
+    write_file("typed", "Subject: Home\n\n")
+    expect run_command(command)
+      == CommandResult { exit_code: 1, stderr: "dpr: the draft is empty, so nothing was written\n" }
+
+    write_file("typed", "Subject: Home\n\nHalf typed")
+    write_file("quit", "")
+    result = run_command(command)
+    expect result.exit_code == 1 and result.stdout == ""
+    expect result.stderr.starts_with("dpr: the editor ended with an error and left your changes")
+    expect read_file("day.eml") == "yesterday's"
+  })
+}
+
+test "an edit that can't be saved is printed in full" with scenarios {
+  with_shoot(() => {
+    typed = "Subject: Zoë's news\n\nWe wrapped.\n.\nAll of it.\n"
+    write_file("typed", typed)
+    expect run_command("film --edit --out nowhere/day.eml") == CommandResult {
+      exit_code: 3,
+      stderr: "dpr: here is your draft:\n{typed}\ndpr: nowhere/day.eml: no such file or folder\n",
+    }
   })
 }

@@ -51,6 +51,12 @@ expect_text day.eml 'Shot so far: 2 3/8'
 expect_text day.eml 'We wrapped early.'
 [ -z "$(ls -A drafts)" ]
 
+# With --preview, the file is the text that the editor saved, byte for byte.
+{ printf 'Caf\303\251\n.\n'; awk 'BEGIN { while (n++ < 5000) printf "x"; print " " }'; } > body
+printf 'Subject: Good news\n\n' | cat - body > typed
+expect_exit 0 env EDITOR='cp typed' "$PROGRAM" film --edit --preview --out day.txt
+cmp day.txt body
+
 # An abandoned edit leaves the last email as it was.
 cp day.eml last.eml
 expect_abandoned() {
