@@ -302,3 +302,8 @@ test "an edit that can't be saved is printed in full" with scenarios {
     }
   })
 }
+
+test "an edit is kept whichever line endings the editor saves" with scenarios {
+  typed = "Subject: Good news\n\nWe wrapped.\n\nSam\n".replace("\n", each("\r\n", "\r"))
+  with_shoot(() => expect_edit_kept(typed, "Good news", "We wrapped.\n\nSam\n"))
+}

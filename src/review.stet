@@ -22,7 +22,7 @@ pub fn to_text(draft: Draft) -> Text { "Subject: {draft.subject}\n\n{draft.body}
 
 // Returns none if no report is left. Any other text is accepted, so that no edit is thrown away.
 fn from_text(saved: Str, usual_subject: Str) -> Draft? {
-  text = saved.trim_prefix("\u{feff}").replace("\r\n", "\n")
+  text = plain_text(saved)
   var draft = Draft { subject: usual_subject, body: text }
 
   (first_line, rest) = text.cut('\n')
@@ -33,4 +33,9 @@ fn from_text(saved: Str, usual_subject: Str) -> Draft? {
   }
 
   if draft.body.is_blank() { none } else { draft }
+}
+
+// Removes the byte-order mark, and ends every line with LF. Some editors use CR LF, or CR alone.
+fn plain_text(saved: Str) -> Text {
+  saved.trim_prefix("\u{feff}").replace("\r\n", "\n").replace("\r", "\n")
 }
