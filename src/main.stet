@@ -49,8 +49,12 @@ fn explain(abandoned: review.Abandoned) -> Text {
     :editor_failed => "the editor ended with an error"
     :left_in(file) => "the editor ended with an error and left your changes in {file}"
     :emptied => "the draft is empty"
+    :not_utf8(_) => "the editor didn't save the draft as UTF-8"
   }
 }
+
+// The editor's file is gone by now, so this is the only copy of the changes.
+fn print_lost_draft(text: Str) { io.print_error("dpr: here is your draft:\n{text}") }
 
 fn run(options: Options) {
   // With --edit, nothing is written unless the review was finished, and the email is of its draft.
@@ -69,6 +73,7 @@ fn run(options: Options) {
   var draft = Draft { subject: report.subject(), body: report.body() }
   if options.review {
     draft = review.in_editor(draft) catch e {
+      if e is review.Abandoned(:not_utf8(text)) { print_lost_draft(text) }
       fail Failure.abandoned(match e {
         review.Abandoned(why) => explain(why)
         io.Error(unsaved) => "the draft couldn't be edited ({unsaved.unquoted()})"
@@ -78,11 +83,7 @@ fn run(options: Options) {
 
   output = if options.preview { draft.body } else { email.write(production, draft) }
   io.save_or_print(options.out?.path(), add => add(output)) catch e {
-    // The editor's file is gone by now, so this is the only copy of the changes.
-    if options.review {
-      io.print_error("dpr: here is your draft:\n{review.to_text(draft)}")
-    }
-
+    if options.review { print_lost_draft(review.to_text(draft)) }
     fail Failure.write_failed(e.unquoted())
   }
 }

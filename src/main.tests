@@ -307,3 +307,26 @@ test "an edit is kept whichever line endings the editor saves" with scenarios {
   typed = "Subject: Good news\n\nWe wrapped.\n\nSam\n".replace("\n", each("\r\n", "\r"))
   with_shoot(() => expect_edit_kept(typed, "Good news", "We wrapped.\n\nSam\n"))
 }
+
+test "an edit in another encoding is refused and printed, and not mailed garbled" with scenarios {
+  command = "film --edit --out day.eml " + each("", "--preview")
+  with_shoot(() => {
+    write_file("typed", concat(["Subject: News\n\nWe wrapped the CAF", [0xc9], "."]))
+    expect run_command(command) == CommandResult {
+      exit_code: 1,
+      stderr: "dpr: here is your draft:\nSubject: News\n\nWe wrapped the CAF\u{fffd}.\n"
+        + "dpr: the editor didn't save the draft as UTF-8, so nothing was written\n",
+    }
+
+    expect read_file("day.eml") is none
+  })
+}
+
+test "a replacement character that was in the report doesn't stop an edit" with scenarios {
+  with_shoot(() => {
+    write_file("film/breakdown.csv", "scene,eighths,description\n1,19,CAF\u{fffd}\n")
+    body = run_command("film --preview").stdout + "We wrapped.\n"
+    expect body.contains("CAF\u{fffd}")
+    expect_edit_kept("Subject: News\n\n{body}", "News", body)
+  })
+}

@@ -4,13 +4,20 @@ import user
 import ./email { Draft }
 import ./input
 
-pub type Abandoned = no_editor | editor_failed | left_in(file: Text) | emptied
+pub type Abandoned =
+  | no_editor
+  | editor_failed
+  | left_in(file: Text)
+  | emptied
+  | not_utf8(text: Text)
 
 pub fn in_editor(draft: Draft) -> Draft {
   // A draft only comes back if the editor ended well.
   claim if succeeds { user.any_editor returned :saved(_) }
 
-  match user.any_editor(to_text(draft), io.temp_folder(), ".txt") {
+  shown = to_text(draft)
+  match user.any_editor(shown, io.temp_folder(), ".txt") {
+    :saved(text) if is_garbled(text, shown) => fail Abandoned.not_utf8(text)
     :saved(text) => from_text(text, draft.subject) else fail Abandoned.emptied
     :no_editor => fail Abandoned.no_editor
     :failed(_) => fail Abandoned.editor_failed
@@ -19,6 +26,9 @@ pub fn in_editor(draft: Draft) -> Draft {
 }
 
 pub fn to_text(draft: Draft) -> Text { "Subject: {draft.subject}\n\n{draft.body}" }
+
+// Bytes that aren't UTF-8 come back from the editor as U+FFFD, which the report may have had too.
+fn is_garbled(saved: Str, shown: Str) -> Bool { saved.count("\u{fffd}") > shown.count("\u{fffd}") }
 
 // Returns none if no report is left. Any other text is accepted, so that no edit is thrown away.
 fn from_text(saved: Str, usual_subject: Str) -> Draft? {

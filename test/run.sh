@@ -68,6 +68,8 @@ expect_abandoned() {
 expect_abandoned '' 'neither VISUAL nor EDITOR names an editor'
 expect_abandoned false 'the editor ended with an error, so nothing was written'
 expect_abandoned 'cp /dev/null' 'the draft is empty'
+printf 'Subject: Good news\n\nCaf\351\n' > latin1
+expect_abandoned 'cp latin1' "didn't save the draft as UTF-8"
 
 # Changes aren't lost when the editor or the save fails.
 printf '#!/bin/sh\n./amend "$1"\nexit 1\n' > amend_and_fail
