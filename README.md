@@ -10,7 +10,8 @@ day's scenes, added scenes and pickups.
     tmp/dpr example --date 2027-01-04             # print an earlier day's email
     tmp/dpr example --edit --out tmp/report.eml   # edit the draft, and save the email
 
-It doesn't send anything. Open the .eml file in your mail program, or pass it to `sendmail -t`.
+It doesn't send anything. Open the .eml file in your mail program, or pass it to `sendmail -t -i`.
+Without `-i`, sendmail ends the message at a line that has only a dot.
 
 `--edit` opens the subject and the text in the editor that VISUAL or EDITOR names. To give up,
 delete the text, or quit with an error, as with vim's `:cq`.
