@@ -7,6 +7,17 @@ pub data Draft { subject: Text, body: Text }
 
 // Returns the whole message, ready to be saved as a .eml file or passed to a mail program.
 pub fn write(production: Production, draft: Draft) -> Text {
+  // The message is just what smtp wrote for this draft, from this sender to these producers.
+  claim any smtp.Mail.write(mail, _, _, message) returned _ {
+    message == result
+      and mail.subject == draft.subject
+      and mail.text == draft.body
+      and mail.sender == production.sender
+      and mail.to == production.producers
+  }
+
+  claim before smtp.Mail.write(_, _, _, message) { message.is_empty() }
+
   mail = smtp.Mail {
     sender: production.sender,
     to: production.producers,

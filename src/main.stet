@@ -25,6 +25,11 @@ Options is cli.Cli {
 // The ways that a run can fail. Each one holds the message for the user.
 type Failure = abandoned(Text) | bad_input(Text) | write_failed(Text)
 
+// The claims on `run` cover all output, since no other code saves or prints a report.
+claim never uses files except [files.read, write_output, review.in_editor]
+claim never uses Stdout except [write_output, cli.read, cli.report]
+claim never uses write_output except [run]
+
 fn read_shoot(options: Options) -> (Production, Report) {
   shoot = options.shoot.path()
   production = folder.read_production(shoot)
@@ -56,10 +61,45 @@ fn explain(abandoned: review.Abandoned) -> Text {
 // The editor's file is gone by now, so this is the only copy of the changes.
 fn print_lost_draft(text: Str) { io.print_error("dpr: here is your draft:\n{text}") }
 
+// The closure hides its bytes from claims, so they name this function in its place.
+fn write_output(out: Path?, text: Str) {
+  claim if succeeds {
+    any io.save_or_print(path, _) returned _ { path == out }
+  }
+
+  io.save_or_print(out, add => add(text))
+}
+
+spec fn is_generated(draft: Draft) -> Bool {
+  last Report.subject returned draft.subject and last Report.body returned draft.body
+}
+
+spec fn is_final(draft: Draft, options: Options) -> Bool {
+  if options.review { last review.in_editor returned draft } else { is_generated(draft) }
+}
+
 fn run(options: Options) {
-  // With --edit, nothing is written unless the review was finished, and the email is of its draft.
-  claim before io.save_or_print(_, _) { not options.review or review.in_editor returned _ }
-  claim before email.write(_, mailed) { not options.review or review.in_editor returned mailed }
+  // With --edit, nothing is written unless the review was finished.
+  claim before write_output(_, _) { not options.review or review.in_editor returned _ }
+
+  // The report goes to the editor, and what comes back goes into the email.
+  claim before review.in_editor(shown) { is_generated(shown) }
+  claim before email.write(_, mailed) { is_final(mailed, options) }
+
+  // What's written is that email, or with --preview that draft's text.
+  claim before write_output(_, text) {
+    if not options.preview {
+      last email.write returned text
+    } else if options.review {
+      last review.in_editor returned edited and text == edited.body
+    } else {
+      last Report.body returned text
+    }
+  }
+
+  // It's written once, where the user asked, and a run that succeeds has written it.
+  claim before write_output(out, _) { out == options.out?.path() and not write_output called }
+  claim succeeds == (write_output returned _)
 
   (production, report) = read_shoot(options) catch e {
     fail Failure.bad_input(match e {
@@ -82,7 +122,7 @@ fn run(options: Options) {
   }
 
   output = if options.preview { draft.body } else { email.write(production, draft) }
-  io.save_or_print(options.out?.path(), add => add(output)) catch e {
+  write_output(options.out?.path(), output) catch e {
     if options.review { print_lost_draft(review.to_text(draft)) }
     fail Failure.write_failed(e.unquoted())
   }

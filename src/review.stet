@@ -12,8 +12,12 @@ pub type Abandoned =
   | not_utf8(text: Text)
 
 pub fn in_editor(draft: Draft) -> Draft {
-  // A draft only comes back if the editor ended well.
-  claim if succeeds { user.any_editor returned :saved(_) }
+  claim before user.any_editor(text, _, _) { text == to_text(draft) }
+
+  // A draft only comes back if the editor ended well, and it's made from what was saved.
+  claim if succeeds {
+    last user.any_editor returned :saved(text) and from_text(text, draft.subject) == result
+  }
 
   shown = to_text(draft)
   match user.any_editor(shown, io.temp_folder(), ".txt") {
@@ -30,8 +34,39 @@ pub fn to_text(draft: Draft) -> Text { "Subject: {draft.subject}\n\n{draft.body}
 // Bytes that aren't UTF-8 come back from the editor as U+FFFD, which the report may have had too.
 fn is_garbled(saved: Str, shown: Str) -> Bool { saved.count("\u{fffd}") > shown.count("\u{fffd}") }
 
+spec fn has_subject_line(text: Str) -> Bool {
+  text.size >= 8 and text.bytes[..8].equals_no_case_ascii("subject:")
+}
+
 // Returns none if no report is left. Any other text is accepted, so that no edit is thrown away.
 fn from_text(saved: Str, usual_subject: Str) -> Draft? {
+  spec typed_text = plain_text(saved)
+  spec top = typed_text.cut('\n').0
+
+  // Without a Subject line, the body is all that was saved.
+  claim if not has_subject_line(typed_text) {
+    match result {
+      some(draft) => draft.body == typed_text and draft.subject == usual_subject
+      none => typed_text.is_blank()
+    }
+  }
+
+  // With one, only that line and one empty line after it are left out of the body.
+  claim if has_subject_line(typed_text) {
+    match result {
+      some(draft) =>
+        typed_text == top + "\n" + draft.body or typed_text == top + "\n\n" + draft.body
+      none => (typed_text.cut('\n').1 else "").trim_prefix("\n").is_blank()
+    }
+  }
+
+  claim if has_subject_line(typed_text) and result is some(draft) {
+    typed_subject = input.one_line(top[8..])
+    draft.subject == if typed_subject.is_empty() { usual_subject } else { typed_subject }
+  }
+
+  claim if result is some(draft) { not draft.body.is_blank() }
+
   text = plain_text(saved)
   var draft = Draft { subject: usual_subject, body: text }
 
