@@ -63,6 +63,86 @@ test "an earlier day's report doesn't depend on later notes" with scenarios {
   })
 }
 
+// In order. They cross the ends of months and years, and have gaps, a leap day and a far future.
+const calendar: List<Text> = [
+  "2026-09-30", "2026-10-01", "2026-12-31", "2027-01-04", "2027-01-05", "2027-01-10", "2027-02-01",
+  "2028-02-29", "9999-12-31",
+]
+
+type CalendarDay = Int where 0 <= it <= 8
+
+// Writes these days' notes, in the order given, and asks for a report on every day of the calendar.
+// Each day shoots twice the pages of the one before, so a total shows which days went into it.
+fn expect_each_day_counted_once(worked: [CalendarDay]) {
+  remove_file("film/notes/2027-01-04.csv")
+  remove_file("film/notes/2027-01-05.csv")
+  write_file("film/breakdown.csv", "scene,pages\n1,1000\n")
+  for day in worked {
+    write_file("film/notes/{calendar[day]}.csv", "scene,pages,complete\n1,{1 << day},no\n")
+  }
+
+  var day_number = 0, before = 0, latest = ""
+  for day, date in calendar {
+    result = run_command("film --preview --date {date}")
+    if not worked.has(day) {
+      expect result == refusal("film/notes: there are no notes for {date}")
+      continue
+    }
+
+    day_number += 1
+    so_far = before + (1 << day)
+    expect result.stdout.contains("\nDay {day_number}, ")
+    expect result.stdout.contains("""
+      Today: {1 << day} 0/8
+      Before today: {if before == 0 { "0/8" } else { "{before} 0/8" }}
+      Shot so far: {so_far} 0/8
+      Remaining: {1000 - so_far} 0/8
+      """)
+    expect subject_of(run_command("film --date {date}").stdout)
+      == "Home: daily progress report, day {day_number} ({date})"
+    (before, latest) = (so_far, result.stdout)
+  }
+
+  expect run_command("film --preview").stdout == latest
+}
+
+test "each day of a long shoot counts itself and every earlier day once" with scenarios {
+  with_shoot(() => expect_each_day_counted_once([4, 8, 0, 7, 2, 1, 6, 3, 5]))
+}
+
+test "no day is lost or counted twice, whichever days were worked" (
+  first: CalendarDay,
+  rest: List<CalendarDay>,
+) with scenarios {
+  with_shoot(() => expect_each_day_counted_once(rest + [first]))
+}
+
+// Which day is credited depends on the order of the days, where a plain sum doesn't.
+test "a scene is completed by the earliest date that says so" with scenarios {
+  with_shoot(() => {
+    write_file("film/notes/2027-01-10.csv", "scene,pages,complete\n2,2/8,yes\n")
+    write_file("film/notes/2026-12-31.csv", "scene,pages,complete\n2,1/8,yes\n")
+    write_file("film/notes/2027-02-01.csv", "half typed")
+    printed = run_command("film --preview --date 2027-01-10").stdout
+    expect printed.contains("Today: 0/8\nBefore today: 2 4/8\nShot so far: 2 4/8\n")
+    expect printed.ends_with("so no credit)\nScene 2\n  Shot 2/8.\n")
+  })
+}
+
+test "an earlier day that can't be read stops the report, and isn't left out" with scenarios {
+  with_shoot(() => {
+    write_file("film/notes/2027-01-01.csv", "")
+    expect run_command("film")
+      == refusal(`film/notes/2027-01-01.csv: the first row needs the heading "scene"`)
+
+    remove_file("film/notes/2027-01-01.csv")
+    write_file("film/notes/2027-01-02.csv/inside", "")
+    result = run_command("film")
+    expect result.exit_code == 2 and result.stdout == ""
+    expect result.stderr.starts_with("dpr: film/notes/2027-01-02.csv: ")
+  })
+}
+
 test "a mistake on any day so far is shown with its file and line" with scenarios {
   with_shoot(() => {
     write_file("film/notes/2027-01-04.csv", "scene,pages,complete\n,1,no\n")
