@@ -5,6 +5,7 @@ import ./input { Mistake }
 import ./production { Production }
 import ./report { Report }
 import ./sheets
+import ./shoot { Day }
 
 pub data BadFile { message: Text }
 
@@ -12,31 +13,94 @@ pub fn read_production(shoot: Path) -> Production {
   read_file("{shoot}/production.txt", text => production.read(text))
 }
 
+// Each date is later than the one before, so none is there twice.
+spec fn is_ascending(dates: [time.Date]) -> Bool {
+  every i in 0..dates.size {
+    every j in 0..i { dates[j] < dates[i] }
+  }
+}
+
+spec fn has_notes(names: [Text], date: time.Date) -> Bool { names.has("{date}.csv") }
+
 // Reports on the day `wanted`, or else on the latest day with notes. Later days aren't read.
 pub fn read_report(shoot: Path, title: Str, wanted: time.Date?) -> Report {
+  // The report has the notes of every day up to its date, once each and in order, and no others.
+  claim if succeeds {
+    last io.list_names(listed) returned names
+      and last read_days(folder, dates) returned days
+      and listed == notes_folder(shoot)
+      and folder == listed
+      and identical(result.days, days)
+      and is_ascending(dates)
+      and dates.last() == result.date
+      and every date: time.Date {
+        dates.has(date) == (has_notes(names, date) and date <= result.date)
+      }
+  }
+
+  claim if succeeds and wanted is some(date) { result.date == date }
+  claim if succeeds and wanted is none {
+    last io.list_names returned names
+      and every date: time.Date { not has_notes(names, date) or date <= result.date }
+  }
+
   script = read_file("{shoot}/breakdown.csv", text => sheets.read_breakdown(text))
 
-  notes: Path = "{shoot}/notes"
-  dates = shoot_dates(notes)
+  notes = notes_folder(shoot)
+  dates = shoot_dates(notes, io.list_names(notes))
   date = wanted else dates.last() else fail bad_file(notes, "there are no notes yet")
   today = dates.find(date) else fail bad_file(notes, "there are no notes for {date}")
-  days =
-    dates[..today + 1].map(day => read_file("{notes}/{day}.csv", text => sheets.read_notes(text)))
 
-  Report { title, date, script, days }
+  Report { title, date, script, days: read_days(notes, dates[..today + 1]) }
 }
+
+fn read_days(notes: Path, dates: [time.Date]) -> List<Day> {
+  // Each day is in its date's place, and one that can't be read is never passed over.
+  claim if succeeds {
+    result.size == dates.size and every at, date in dates { was_read(notes, date, result[at]) }
+  }
+
+  dates.map(date => read_day(notes, date))
+}
+
+spec fn was_read(notes: Path, date: time.Date, day: Day) -> Bool {
+  any read_day(folder, named) returned read {
+    folder == notes and named == date and identical(read, day)
+  }
+}
+
+fn read_day(notes: Path, date: time.Date) -> Day {
+  // It's what the sheet reader makes of the whole of that date's file.
+  claim if succeeds {
+    last io.read_text(path, _) returned text
+      and path == notes_file(notes, date)
+      and last sheets.read_notes(text) returned day
+      and identical(result, day)
+  }
+
+  read_file(notes_file(notes, date), text => sheets.read_notes(text))
+}
+
+fn notes_folder(shoot: Path) -> Path { "{shoot}/notes" }
+
+fn notes_file(notes: Path, date: time.Date) -> Path { "{notes}/{date}.csv" }
 
 // Says whether saving to this path would overwrite one of the shoot's files, or add to its notes.
 pub fn is_input(shoot: Path, path: Path) -> Bool {
   io.is_same_file(path, "{shoot}/production.txt")
     or io.is_same_file(path, "{shoot}/breakdown.csv")
-    or io.is_within(path, "{shoot}/notes")
+    or io.is_within(path, notes_folder(shoot))
 }
 
 // A misnamed file is refused, since passing over it would leave a day's pages out of the totals.
-fn shoot_dates(notes: Path) -> List<time.Date> {
+fn shoot_dates(notes: Path, names: [Text]) -> List<time.Date> {
+  claim succeeds == every name in names { is_clutter(name) or date_in_name(name) is not none }
+  claim if succeeds {
+    is_ascending(result) and every date: time.Date { result.has(date) == has_notes(names, date) }
+  }
+
   var dates = List<time.Date>()
-  for name in io.list_names(notes) {
+  for name in names {
     if is_clutter(name) { continue }
     date = date_in_name(name) else fail bad_file(
       "{notes}/{name}",
@@ -45,13 +109,23 @@ fn shoot_dates(notes: Path) -> List<time.Date> {
     dates.push(date)
   }
 
-  dates.sorted()
+  // Nothing promises that a listing has each name once, if the folder changes while it's read.
+  dates.sort()
+  dates.dedup()
+  dates
 }
 
-fn date_in_name(name: Str) -> time.Date? { time.Date.parse(try name.strip_suffix(".csv")) }
+fn date_in_name(name: Str) -> time.Date? {
+  // A date has just one name, so two files can't be for the same day.
+  claim every date: time.Date { (result == date) == (name == "{date}.csv") }
+
+  time.Date.parse(try name.strip_suffix(".csv"))
+}
 
 // Hidden files, and the locks and backups that spreadsheets and editors leave beside a file.
 fn is_clutter(name: Str) -> Bool {
+  claim every date: time.Date { not result or name != "{date}.csv" }
+
   name.starts_with(".") or name.starts_with("~$") or name.ends_with("~")
 }
 

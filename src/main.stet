@@ -70,6 +70,10 @@ fn write_output(out: Path?, text: Str) {
   io.save_or_print(out, add => add(text))
 }
 
+spec fn is_as_read(report: Report) -> Bool {
+  last folder.read_report returned read and identical(report, read)
+}
+
 spec fn is_generated(draft: Draft) -> Bool {
   last Report.subject returned draft.subject and last Report.body returned draft.body
 }
@@ -79,6 +83,14 @@ spec fn is_final(draft: Draft, options: Options) -> Bool {
 }
 
 fn run(options: Options) {
+  // The report that's worded is the one for the shoot and the day that were asked for.
+  claim before folder.read_report(shoot, _, wanted) {
+    shoot == options.shoot.path() and wanted == options.date
+  }
+
+  claim before Report.subject(report) { is_as_read(report) }
+  claim before Report.body(report) { is_as_read(report) }
+
   // With --edit, nothing is written unless the review was finished.
   claim before write_output(_, _) { not options.review or review.in_editor returned _ }
 
