@@ -51,6 +51,36 @@ pub proof fn completed_scenes_earn_no_more(number: Str, length: Eighths, days: [
   claim credited(number, length, days) == credited(number, length, days[..cut])
 }
 
+// Returns the credit that a scene earned on the last of these days.
+pub fn credited_today(number: Str, length: Eighths, days: [Day]) -> Eighths {
+  require days.size > 0
+  claim result == earned_today(number, length, days)
+
+  // A scene never earns more in a day than was shot of it that day, and a pickup earns nothing.
+  claim result <= days[days.size - 1].shot(number)
+  claim if is_completed(number, days[..days.size - 1]) { result == 0 }
+
+  credited(number, length, days) - credited(number, length, days[..days.size - 1])
+}
+
+pub spec fn earned_today(number: Str, length: Eighths, days: [Day]) -> Int {
+  if days.size == 0 { return 0 }
+  min(shot_while_open(number, days), length)
+    - min(shot_while_open(number, days[..days.size - 1]), length)
+}
+
+// What the scenes that any day marked as complete still lack of their lengths.
+spec fn shortfall(script: Script, days: [Day]) -> Int {
+  script.scenes.entry_list().sum(entry => {
+    was_completed = any day in days { day.completes(entry.key) }
+    if was_completed {
+      max(entry.value.length - shot_while_open(entry.key, days), 0)
+    } else {
+      0
+    }
+  })
+}
+
 spec fn script_credit(script: Script, days: [Day]) -> Int {
   script.scenes.entry_list().sum(entry => min(shot_while_open(entry.key, days), entry.value.length))
 }
@@ -63,6 +93,10 @@ pub fn totals(script: Script, days: [Day]) -> Totals {
   claim result.before_today == script_credit(script, days[..days.size - 1])
   claim result.before_today + result.today == result.so_far
   claim result.so_far + result.remaining == script.scenes.values().sum(scene => scene.length)
+  claim result.today
+    == script.scenes.entry_list().sum(entry => earned_today(entry.key, entry.value.length, days))
+  claim result.left_in_completed == shortfall(script, days)
+  claim result.left_in_completed <= result.remaining
 
   var totals = Totals { before_today: 0, today: 0, so_far: 0, remaining: 0, left_in_completed: 0 }
   for number, scene in script.scenes {

@@ -30,8 +30,57 @@ pub fn Report.body(self) -> Text {
   parts.join("\n")
 }
 
+spec fn belongs_in(report: Report, section: Section, number: Str) -> Bool {
+  today = report.days.size - 1
+  was_completed = any day in report.days[..today] { day.completes(number) }
+  report.days[today].notes.has(number) and match section {
+    :scenes => not was_completed and report.script.scenes.has(number)
+    :added => not was_completed and not report.script.scenes.has(number)
+    :pickups => was_completed
+  }
+}
+
+// Each of the day's scenes is listed exactly once, and no other scene is listed.
+pub proof fn each_scene_is_listed_once(report: Report, number: Text) {
+  claim report.scenes_in(:scenes).count_of(number)
+      + report.scenes_in(:added).count_of(number)
+      + report.scenes_in(:pickups).count_of(number)
+    == if report.today().notes.has(number) { 1 } else { 0 }
+}
+
+// The credit on a scene's line. A scene that isn't in the breakdown has none.
+spec fn line_credit(report: Report, number: Str) -> Int {
+  scene = report.script.scenes.get(number) else return 0
+  credit.earned_today(number, scene.length, report.days)
+}
+
+// The lines of today's scenes add up to the day's total, so no credit goes unlisted.
+pub proof fn lines_add_up_to_today(report: Report) {
+  claim report.scenes_in(:scenes).sum(number => line_credit(report, number))
+    == credit.totals(report.script, report.days).today
+
+  spec listed = report.scenes_in(:scenes)
+  spec entries = report.script.scenes.entry_list()
+  prove every entry in entries {
+    listed.count_of(entry.key) * line_credit(report, entry.key)
+      == credit.earned_today(entry.key, entry.value.length, report.days)
+  }
+
+  sum_by_rows_or_columns(
+    listed,
+    entries,
+    (number, entry) => if number == entry.key { line_credit(report, number) } else { 0 },
+    number => line_credit(report, number),
+    entry => credit.earned_today(entry.key, entry.value.length, report.days),
+  )
+}
+
 // Returns today's scenes that belong in this section, in the order of the notes.
 pub fn Report.scenes_in(self, section: Section) -> List<SceneNumber> {
+  claim every number: Text {
+    result.count_of(number) == if belongs_in(self, section, number) { 1 } else { 0 }
+  }
+
   @today().notes.keys().filter(number => @section_of(number) == section)
 }
 
@@ -100,7 +149,7 @@ fn Report.progress(self, section: Section, number: Str, note: Note) -> Text {
     :scenes => {
       length = @script.scenes[number].length
       so_far = credit.credited(number, length, @days)
-      today = so_far - credit.credited(number, length, @earlier_days())
+      today = credit.credited_today(number, length, @days)
       share = "{pages.show(so_far)} of {pages.show(length)}"
       "Shot {shot}, credited {pages.show(today)}. {status}, at {share}."
     }
