@@ -2,7 +2,7 @@
 import time
 import zone
 import ./credit
-import ./pages
+import ./pages { Eighths }
 import ./shoot { Day, Note, SceneNumber, Script }
 
 // `days` has every day of the shoot so far, in order. The last is the one that's reported on.
@@ -20,6 +20,11 @@ pub fn Report.subject(self) -> Text {
 }
 
 pub fn Report.body(self) -> Text {
+  // The report ends with the totals and then each of the three lists.
+  spec totals = "\n{@page_totals()}\n{@scene_totals()}"
+  spec lists = "\n{@listing(:scenes)}\n{@listing(:added)}\n{@listing(:pickups)}"
+  claim result.ends_with(totals + lists)
+
   date = zone.format("%A %-d %B %Y", @date.start_of_day())
   var parts: List<Text> = [
     "{@title}\nDaily progress report\nDay {@days.size}, {date}\n",
@@ -94,6 +99,18 @@ fn Report.section_of(self, number: Str) -> Section {
 }
 
 fn Report.page_totals(self) -> Text {
+  spec figures = credit.totals(@script, @days)
+
+  // Each total is printed beside its own label.
+  claim result.starts_with(
+    "PAGES\nToday: {pages.show(figures.today)}\nBefore today: {pages.show(figures.before_today)}\n"
+      + "Shot so far: {pages.show(figures.so_far)}\nRemaining: {pages.show(figures.remaining)}\n"
+      + "Script total: {pages.show(figures.so_far + figures.remaining)}\n"
+  )
+  claim if figures.left_in_completed > 0 {
+    result.ends_with(" {pages.show(figures.left_in_completed)} not shot in completed scenes.\n")
+  }
+
   totals = credit.totals(@script, @days)
   var text = """
     PAGES
@@ -124,16 +141,31 @@ fn Report.scene_totals(self) -> Text {
 }
 
 fn Report.listing(self, section: Section) -> Text {
+  // Under the heading there's one entry for each of the section's scenes, and nothing else.
+  spec listed = @scenes_in(section)
+  claim if listed.is_empty() {
+    result == "{section.heading}\nNone\n"
+  } else {
+    result == "{section.heading}\n" + listed.flat_map(number => @entry(section, number).bytes)
+  }
+
   numbers = @scenes_in(section)
   var text = "{section.heading}\n"
   if numbers.is_empty() { text.add("None\n") }
 
-  for number in numbers {
-    note = @today().notes[number]
-    text.add("{@scene_heading(number)}\n  {@progress(section, number, note)}\n")
-    for remark in note.remarks { text.add("  {remark}\n") }
-  }
+  for number in numbers { text.add(@entry(section, number)) }
+  text
+}
 
+fn Report.entry(self, section: Section, number: Str) -> Text {
+  // It names the scene, and its next line is about today's note on that scene.
+  spec line = @progress(section, number, @today().notes[number])
+  claim result.starts_with("Scene {number}")
+  claim result.starts_with("{@scene_heading(number)}\n  {line}\n")
+
+  note = @today().notes[number]
+  var text = "{@scene_heading(number)}\n  {@progress(section, number, note)}\n"
+  for remark in note.remarks { text.add("  {remark}\n") }
   text
 }
 
@@ -143,6 +175,13 @@ fn Report.scene_heading(self, number: Str) -> Text {
 }
 
 fn Report.progress(self, section: Section, number: Str, note: Note) -> Text {
+  // The credit that's printed is the one that adds up to the day's total.
+  claim every earned: Eighths {
+    if section == :scenes and earned == line_credit(self, number) {
+      result.starts_with("Shot {pages.show(note.shot)}, credited {pages.show(earned)}. ")
+    }
+  }
+
   shot = pages.show(note.shot)
   status = if note.is_complete { "Complete" } else { "Not complete" }
   match section {
