@@ -60,6 +60,22 @@ test "a mistake in a row is explained, with its line" {
     == `expected a number of eighths such as 19, not "-3"`
 }
 
+// Read loosely, each of these would lose a row's pages without a word.
+test "a row that runs into the next is refused" {
+  rows = each(
+    "\r1,2,yes\r2,1,no\r",
+    "\n1,2,yes,Rain\r2\n",
+    "\n1,2,yes,\"Cut\n2,1,no,7\" nail\n",
+    "\n1,2,yes,\"Cut\n2,1,no\n",
+  )
+  expect read_notes("scene,pages,complete,remarks{rows}") fails Mistake { .. }
+}
+
+test "notes whose pages are too many to add up are refused" {
+  expect notes_mistake("1,1152921504606846975,no\n1,1,no")
+    == Mistake { line: 3, message: "there are too many pages to add up" }
+}
+
 test "damaged notes are read or refused, and never crash" (position: u16, new_byte: u8?) {
   var sheet = copy "scene,pages,complete,remarks\n12A,2 3/8,yes,\"a, b\"\n3,1,n\n".bytes
   index = Int(position) % sheet.size

@@ -23,6 +23,12 @@ pub table Problem | message: Str {
 pub fn Script.new() -> Script { Script { scenes: Map(), length: 0 } }
 
 pub fn Script.add(edit self, number: Str, take scene: Scene) {
+  claim fails == ((old @scenes).has(number) or old @length + scene.length > Int.max_value())
+  claim if succeeds { @scenes.get(number) == scene }
+  claim every other: Text {
+    other == number or @scenes.get(other) == (old @scenes).get(other)
+  }
+
   if @scenes.has(number) { fail Problem.repeated_scene }
   @length = @length.checked_add(scene.length) else fail Problem.too_many_pages
   @scenes[number] = scene
@@ -33,6 +39,7 @@ pub fn Day.new() -> Day { Day { notes: Map() } }
 // A scene may be noted several times in a day, as when the unit goes back to it after lunch. Its
 // pages then add up, and it's complete if any of the notes says so.
 pub fn Day.add(edit self, number: Str, note: Note) {
+  claim fails == ((old self).shot(number) + note.shot > Int.max_value())
   claim if succeeds {
     @shot(number) == (old self).shot(number) + note.shot
       and @completes(number) == ((old self).completes(number) or note.is_complete)
