@@ -26,3 +26,7 @@ for line in 'Day 336,' 'Today: 68 6/8' 'Shot so far: 23112 4/8' 'Remaining: 4387
   'Script total: 27500 0/8' 'Completed so far: 16800 of 20000'; do
   grep -qF "$line" day.eml || { echo "expected '$line' in: $(head -30 day.eml)"; exit 1; }
 done
+
+# The last day has 100 scenes and 20 pickups, and every one is listed.
+listed=$(grep -c '^Scene ' day.eml)
+[ "$listed" = 120 ] || { echo "expected 120 scenes to be listed, but got $listed"; exit 1; }
