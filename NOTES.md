@@ -23,6 +23,7 @@
    fraction when it's under one page.
 6. The email says what the assistant director saved in the editor, and there's no email if the edit
    was abandoned.
+7. Each of the day's scenes is listed once, and the credit on their lines adds up to the day's total.
 
 ## Other rules
 - With no `--date`, the report is for the latest day that has notes, whatever the clock says.
@@ -39,7 +40,7 @@
 - The breakdown needs at least one scene, and can't list one twice. A length may be 0.
 - A fraction has to be in eighths, from 0/8 to 7/8. `complete` is yes, no, y or n, in either case.
 - Sheets may be separated by commas, semicolons, tabs or bars. Columns may be in any order, and
-  unknown ones are ignored.
+  unknown ones are ignored. A stray quote, or a row that ends with CR alone, is a mistake.
 - The counts of completed scenes leave out added scenes.
 - `--out` replaces its file, even one with an earlier edit, but is refused for one of the inputs.
 - `--edit` needs `--out`. If the draft's `Subject:` line is removed or blank, the usual one is used.

@@ -14,7 +14,7 @@ It doesn't send anything. Open the .eml file in your mail program, or pass it to
 Without `-i`, sendmail ends the message at a line that has only a dot.
 
 `--edit` opens the subject and the text in the editor that VISUAL or EDITOR names. To give up,
-delete the text, or quit with an error, as with vim's `:cq`.
+delete the text, or quit with an error, as with vim's `:cq`. Save it as UTF-8.
 
 It exits with 1 if the edit was given up or failed, 2 for a mistake in the files or the options, and
 3 if the email couldn't be saved.
@@ -48,15 +48,47 @@ in the breakdown. Neither earns credit. Marking a scene complete doesn't credit 
 noted as shot.
 
 ## What's proved
-For any breakdown and any days of notes, once they've been read:
+These hold whenever a report is made. That good files do get a report is only tested.
+
+**The days.** The report has one day for each file in notes/ that's named for a date up to its own,
+in order of date, and no others. Its date is the one in `--date`, or else the latest. If one of
+those files can't be read, there's no report. The proof starts from the folder's listing and from
+what the sheet reader makes of each file.
+
+**The credit,** for any breakdown and any days of notes:
 - A scene is credited with exactly what was shot of it through the day it was first completed, up to
   its length. So it never gets more than its length or than was shot, and earns nothing afterward.
 - The pages so far are the sum of the scenes' credit. With the pages remaining they make the script's
   total, and the earlier days and today add up to them. Those sums can't overflow.
+- The pages left in completed scenes are what those scenes lack of their lengths, and are never more
+  than the pages remaining.
+
+**The report's text.**
+- Each of the day's scenes has one entry, in the right one of the three lists, and no other scene
+  has one.
+- The credit on the lines of today's scenes adds up to the day's total.
+- Each page total is printed beside its own label.
 - A count is worded as its whole pages and zero to seven eighths, or under a page as the fraction.
-- With `--edit`, nothing is written to `--out` unless the editor ended well.
+
+**The edit and the email.**
+- The editor is given the report. The draft's text is all that it saved, apart from a `Subject:`
+  line at the top, which gives the subject, and an empty line after that. The proof takes as given
+  how line endings and the subject's spaces are tidied.
+- What's handed over to be saved or printed is exactly the email that the mail library made from
+  that draft, or with `--preview` the draft's text. Without `--edit`, the draft is the report.
+- That happens at most once, to the place that you asked for. With `--edit`, it doesn't happen
+  unless the editor ended well and left some text.
 
 ## What's only tested
-Reading the files, choosing the days, sorting scenes into the three lists, putting each number in
-its place in the report, and carrying the report and your edits into the email. Whole reports are
-compared with a simple model on generated shoots. Sending the email from a mail program is untested.
+- Reading the rows and page counts in a sheet, and reading production.txt.
+- The rest of the wording: the subject and heading, the counts of completed scenes, descriptions,
+  remarks, a scene's status and credit so far, and the lines of added scenes and pickups. Whole
+  reports are compared with a simple model on generated shoots.
+- Starting the editor, tidying what it saved, and noticing that it isn't UTF-8.
+- That the email decodes to the draft, and reaches its file whole. A separate mail reader decodes
+  edited emails, with accents, very long lines, lone dots and generated text, and all of the subject
+  and text is compared with what the editor saved.
+- Refusing an `--out` that's one of the inputs.
+
+The mail library checks the names and the subject on every run, and the command would stop if one
+weren't valid. Sending the email from a mail program is untested.
