@@ -80,7 +80,7 @@ what the sheet reader makes of each file.
   unless the editor ended well and left some text.
 
 ## What's only tested
-- Reading the rows and page counts in a sheet, and reading production.txt.
+- Forming the files' paths, reading a sheet's rows and page counts, and reading production.txt.
 - The rest of the wording: the subject and heading, the counts of completed scenes, descriptions,
   remarks, a scene's status and credit so far, and the lines of added scenes and pickups. Whole
   reports are compared with a simple model on generated shoots.

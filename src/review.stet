@@ -29,7 +29,12 @@ pub fn in_editor(draft: Draft) -> Draft {
   }
 }
 
-pub fn to_text(draft: Draft) -> Text { "Subject: {draft.subject}\n\n{draft.body}" }
+pub fn to_text(draft: Draft) -> Text {
+  // The editor is shown all of the subject and all of the report.
+  claim result.starts_with("Subject: {draft.subject}\n") and result.ends_with("\n{draft.body}")
+
+  "Subject: {draft.subject}\n\n{draft.body}"
+}
 
 // Bytes that aren't UTF-8 come back from the editor as U+FFFD, which the report may have had too.
 fn is_garbled(saved: Str, shown: Str) -> Bool { saved.count("\u{fffd}") > shown.count("\u{fffd}") }
