@@ -71,6 +71,14 @@ test "a row that runs into the next is refused" {
   expect read_notes("scene,pages,complete,remarks{rows}") fails Mistake { .. }
 }
 
+// To a CSV reader, the first mark opens a cell and the second one closes it.
+test "two ditto marks don't swallow the row between them" {
+  expect read_notes(
+    "scene,pages,complete,remarks\n2,1,yes,Rain\n3,1,no,\"\n4,2,no,\"\n"
+  ) fails Mistake { line: 3, .. }
+  expect breakdown_mistake("scene,eighths,description\n1,19,KITCHEN\n2,4,\"\n3,12,\"\n")?.line == 3
+}
+
 test "notes whose pages are too many to add up are refused" {
   expect notes_mistake("1,1152921504606846975,no\n1,1,no")
     == Mistake { line: 3, message: "there are too many pages to add up" }
