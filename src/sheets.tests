@@ -90,3 +90,55 @@ test "damaged notes are read or refused, and never crash" (position: u16, new_by
   if new_byte is some(byte) { sheet[index] = byte } else { sheet.truncate(index) }
   _ = read_notes(sheet.utf8_lossy()) catch _ { return }
 }
+
+// Remarks as they stand in the file. A spreadsheet writes the ones that aren't stray.
+table Remark | typed: Str                      | is_stray: Bool {
+  empty      | ""                              | false
+  plain      | "Rain"                          | false
+  inches     | "\"7\"\" nail\""                | false
+  listed     | "\"1, 2; 3\""                   | false
+  two_lines  | "\"Rain, wind; hail,\nor sun\"" | false
+  ditto      | "\""                            | true
+  unclosed   | "\"Cut"                         | true
+  unopened   | "Rig at 7\""                    | true
+}
+
+table Separator | text: Str {
+  comma         | ","
+  semicolon     | ";"
+  tab           | "\t"
+  bar           | "|"
+}
+
+data Layout { separator: Separator, remarks_column: Column, has_crlf: Bool }
+type Column = Int where 0 <= it <= 3
+
+fn Layout.line(self, take cells: List<Text>, remark: Str) -> Text {
+  cells.insert(min(@remarks_column, cells.size), remark)
+  cells.join(@separator.text) + if @has_crlf { "\r\n" } else { "\n" }
+}
+
+test "every row is read with its own pages, unless a stray quote gets the sheet refused" (
+  layout: Layout,
+  remarks: [Remark; 4],
+) {
+  var notes = layout.line(["scene", "pages", "complete"], "remarks")
+  var breakdown = layout.line(["scene", "eighths"], "description")
+  for at, remark in remarks {
+    notes.add(layout.line(["{at}A", "{at}/8", "no"], remark.typed))
+    breakdown.add(layout.line(["{at}A", "{at}"], remark.typed))
+  }
+
+  counts = {
+    if each(false, true) {
+      read_breakdown(breakdown).scenes.map((number, scene) => "{number}={scene.length}")
+    } else {
+      read_notes(notes).notes.map((number, note) => "{number}={note.shot}")
+    }
+  } catch _ {
+    expect remarks.any(remark => remark.is_stray)
+    return
+  }
+
+  expect counts == ["0A=0", "1A=1", "2A=2", "3A=3"]
+}
