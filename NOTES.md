@@ -41,6 +41,8 @@
 - A fraction has to be in eighths, from 0/8 to 7/8. `complete` is yes, no, y or n, in either case.
 - Sheets may be separated by commas, semicolons, tabs or bars. Columns may be in any order, and
   unknown ones are ignored. A stray quote, or a row that ends with CR alone, is a mistake.
+- A quoted cell may have several lines, but is refused if it looks like rows between two stray
+  quotes: split at the separator, it has a page count, and in the notes also a yes or no.
 - The counts of completed scenes leave out added scenes.
 - `--out` replaces its file, even one with an earlier edit, but is refused for one of the inputs.
 - `--edit` needs `--out`. If the draft's `Subject:` line is removed or blank, the usual one is used.

@@ -8,9 +8,13 @@ import ./shoot { Day, Note, Scene, SceneNumber, Script }
 // A row's cells by their headings. It has every heading, even if the row was cut short.
 type Row { line: Int, cells: Map<Text, Text> }
 
+type Sheet = breakdown | notes
+
+const line_breaks = ascii_set("\r\n")
+
 pub fn read_breakdown(text: Str) -> Script {
   var script = Script.new()
-  for row in read_rows(text, required: ["scene"]) {
+  for row in read_rows(text, :breakdown) {
     number = row.scene_number()
     scene = Scene { length: row.page_count(), description: row.cell("description") }
     script.add(number, scene) catch problem { fail row.mistake(problem.message) }
@@ -22,7 +26,7 @@ pub fn read_breakdown(text: Str) -> Script {
 
 pub fn read_notes(text: Str) -> Day {
   var day = Day.new()
-  for row in read_rows(text, required: ["scene", "complete"]) {
+  for row in read_rows(text, :notes) {
     number = row.scene_number()
     var note = Note { shot: row.page_count(), is_complete: row.is_complete() }
     if not row.cell("remarks").is_empty() { note.remarks.push(row.cell("remarks")) }
@@ -32,12 +36,13 @@ pub fn read_notes(text: Str) -> Day {
   day
 }
 
-fn read_rows(text: Str, required: [Str]) -> List<Row> {
-  var reader = csv.reader(text, csv.guess_separator(text)), rows = List<Row>()
-  headings = (next_cells(edit reader) else []).map(cell => cell.lower_ascii())
-  check_headings(headings, required)
+fn read_rows(text: Str, sheet: Sheet) -> List<Row> {
+  separator = csv.guess_separator(text)
+  var reader = csv.reader(text, separator), rows = List<Row>()
+  headings = (next_cells(edit reader, separator, sheet) else []).map(cell => cell.lower_ascii())
+  check_headings(headings, sheet)
 
-  while next_cells(edit reader) is some(cells) {
+  while next_cells(edit reader, separator, sheet) is some(cells) {
     var row = Row { line: reader.line, cells: Map() }
     for at, heading in headings { row.cells[heading] = cells.get(at) else "" }
     if cells.size > headings.size {
@@ -51,8 +56,15 @@ fn read_rows(text: Str, required: [Str]) -> List<Row> {
 }
 
 // Returns the next row that isn't blank, without the empty cells that a spreadsheet pads it with.
-fn next_cells(edit reader: csv.Reader) -> List<Text>? {
+fn next_cells(edit reader: csv.Reader, separator: csv.Separator, sheet: Sheet) -> List<Text>? {
   while reader.next() catch e { fail Mistake { line: e.line, message: "{e.kind.message()}" } } {
+    if reader.row.any(cell => holds_a_row(cell, separator, sheet)) {
+      fail Mistake {
+        line: reader.line,
+        message: "a quote seems to take in the next row, so remove it or put its cell on one line",
+      }
+    }
+
     var cells = reader.row.map(cell => input.one_line(cell))
     last_filled = cells.find_last_where(cell => not cell.is_empty()) else continue
     cells.truncate(last_filled + 1)
@@ -62,7 +74,19 @@ fn next_cells(edit reader: csv.Reader) -> List<Text>? {
   none
 }
 
-fn check_headings(headings: [Text], required: [Str]) {
+// Two stray quotes, such as ditto marks, make one valid cell of everything between them. Unlike a
+// remark of several lines, it then has a row's page count, and in the notes its yes or no.
+fn holds_a_row(cell: Str, separator: csv.Separator, sheet: Sheet) -> Bool {
+  lines = cell.split_in(line_breaks)
+  if lines.size == 1 or not cell.has(separator) { return false }
+
+  pieces = lines.flat_map(line => line.split(separator).map(piece => input.one_line(piece)))
+  pieces.any(piece => pages.parse(piece) is not none)
+    and (sheet == :breakdown or pieces.any(piece => parse_yes_or_no(piece) is not none))
+}
+
+fn check_headings(headings: [Text], sheet: Sheet) {
+  required: List<Str> = if sheet == :notes { ["scene", "complete"] } else { ["scene"] }
   for heading in required {
     if not headings.has(heading) {
       fail Mistake { line: none, message: "the first row needs the heading \"{heading}\"" }
@@ -102,9 +126,14 @@ fn Row.page_count(self) -> Eighths {
 }
 
 fn Row.is_complete(self) -> Bool {
-  match @cell("complete").lower_ascii() {
+  parse_yes_or_no(@cell("complete"))
+    else fail @mistake("expected yes or no under \"complete\", not \"{@cell("complete")}\"")
+}
+
+fn parse_yes_or_no(text: Str) -> Bool? {
+  match text.lower_ascii() {
     "yes" | "y" => true
     "no" | "n" => false
-    else => fail @mistake("expected yes or no under \"complete\", not \"{@cell("complete")}\"")
+    else => none
   }
 }

@@ -79,6 +79,11 @@ test "two ditto marks don't swallow the row between them" {
   expect breakdown_mistake("scene,eighths,description\n1,19,KITCHEN\n2,4,\"\n3,12,\"\n")?.line == 3
 }
 
+test "a remark of several lines may list numbers" {
+  day = read_notes("scene,pages,complete,remarks\n3,1,no,\"Print takes\n1, 2, 5\"\n")
+  expect day.notes["3"].remarks == ["Print takes 1, 2, 5"]
+}
+
 test "notes whose pages are too many to add up are refused" {
   expect notes_mistake("1,1152921504606846975,no\n1,1,no")
     == Mistake { line: 3, message: "there are too many pages to add up" }
