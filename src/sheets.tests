@@ -28,6 +28,16 @@ test "a spreadsheet's export is read as it comes" {
   expect day.notes["12A"] == Note { shot: 9, is_complete: true, remarks: ["rain, then sun"] }
 }
 
+test "commas in the cells don't hide a sheet's separator" {
+  day = read_notes(
+    each(
+      "scene|pages|complete|remarks\n \n3|1|no|Rain, wind\n4|1|no|Sun, at last\n",
+      "scene;pages;complete;cast, extras, stunts, animals, cars\n3;1;no;Mara, Jo\n4;1;no;Jo, Al\n",
+    )
+  )
+  expect day.notes.keys() == ["3", "4"]
+}
+
 test "a day may have no notes" { expect read_notes("scene,pages,complete\n").notes.is_empty() }
 
 test "a scene's letter may be in either case" {
