@@ -157,3 +157,25 @@ test "every row is read with its own pages, unless a stray quote gets the sheet 
 
   expect counts == ["0A=0", "1A=1", "2A=2", "3A=3"]
 }
+
+test "a sheet is read whatever other separators its headings and cells have" (
+  separator: Separator,
+  heading: List<Separator>,
+  remarks: List<List<Separator>>,
+  has_blank_line: Bool,
+) {
+  layout = Layout { separator, remarks_column: each(0, 3), has_crlf: false }
+  var sheet = layout.line(["scene", "pages", "complete"], layout.words_between(heading))
+  if has_blank_line { sheet.add(" \n") }
+  for remark in remarks {
+    sheet.add(layout.line(["1", "1/8", "no"], layout.words_between(remark)))
+  }
+
+  expect read_notes(sheet).shot("1") == remarks.size
+}
+
+// Like a spreadsheet, it puts quotes around the cell only if it has to.
+fn Layout.words_between(self, marks: [Separator]) -> Text {
+  cell = "word" + marks.map(mark => "{mark.text}word").join("")
+  if marks.has(@separator) { "\"{cell}\"" } else { cell }
+}
