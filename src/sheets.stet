@@ -10,6 +10,7 @@ type Row { line: Int, cells: Map<Text, Text> }
 
 type Sheet = breakdown | notes
 
+const separators: List<csv.Separator> = [',', ';', '\t', '|']
 const line_breaks = ascii_set("\r\n")
 
 pub fn read_breakdown(text: Str) -> Script {
@@ -37,7 +38,7 @@ pub fn read_notes(text: Str) -> Day {
 }
 
 fn read_rows(text: Str, sheet: Sheet) -> List<Row> {
-  separator = csv.guess_separator(text)
+  separator = separator_of(text, sheet)
   var reader = csv.reader(text, separator), rows = List<Row>()
   headings = (next_cells(edit reader, separator, sheet) else []).map(cell => cell.lower_ascii())
   check_headings(headings, sheet)
@@ -53,6 +54,17 @@ fn read_rows(text: Str, sheet: Sheet) -> List<Row> {
   }
 
   rows
+}
+
+// The headings settle it. The guess only serves to explain what's wrong with them.
+fn separator_of(text: Str, sheet: Sheet) -> csv.Separator {
+  for separator in separators {
+    var reader = csv.reader(text, separator)
+    headings = next_cells(edit reader, separator, sheet) catch _ { continue }
+    if (headings else []).any(cell => cell.equals_no_case_ascii("scene")) { return separator }
+  }
+
+  csv.guess_separator(text)
 }
 
 // Returns the next row that isn't blank, without the empty cells that a spreadsheet pads it with.
