@@ -410,3 +410,24 @@ test "a replacement character that was in the report doesn't stop an edit" with 
     expect_edit_kept("Subject: News\n\n{body}", "News", body)
   })
 }
+
+test "an accent that's put right, but saved in another encoding, isn't mailed garbled"
+    with scenarios {
+  with_shoot(() => {
+    write_file("film/breakdown.csv", "scene,eighths,description\n1,19,CAF\u{fffd}\n")
+    write_file("typed", concat(["Subject: News\n\nScene 1: CAF", [0xc9], "\n"]))
+    expect run_command("film --edit --out day.eml").exit_code == 1
+    expect read_file("day.eml") is none
+  })
+}
+
+test "an edit in UTF-16 is refused, and printed so that it can be read" with scenarios {
+  with_shoot(() => {
+    write_file("typed", "We wrapped.".bytes.flat_map(byte => [byte, 0]))
+    expect run_command("film --edit --out day.eml") == CommandResult {
+      exit_code: 1,
+      stderr: "dpr: here is your draft:\nWe wrapped.\n"
+        + "dpr: the editor didn't save the draft as UTF-8, so nothing was written\n",
+    }
+  })
+}
