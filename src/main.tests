@@ -431,3 +431,43 @@ test "an edit in UTF-16 is refused, and printed so that it can be read" with sce
     }
   })
 }
+
+type Encoding = utf8 | latin1 | utf16_little | utf16_big
+
+// All of these are in Latin-1, so each has the same number in every encoding.
+table Letter | char: Char {
+  plain      | 'e'
+  acute      | 'é'
+  pound      | '£'
+  line_end   | '\n'
+}
+
+fn Encoding.encode(self, letter: Letter) -> List<u8> {
+  number = u8(Int(letter.char))
+  match self {
+    :utf8 => concat(["{letter.char}"])
+    :latin1 => [number]
+    :utf16_little => [number, 0]
+    :utf16_big => [0, number]
+  }
+}
+
+test "whatever the report had, an edit is mailed as it was typed or not at all" (
+  encoding: Encoding,
+  letters: List<Letter>,
+) with scenarios {
+  typed = [Letter.plain] + letters + [Letter.line_end]
+  text = typed.map(letter => "{letter.char}").join("")
+  saved = typed.flat_map(letter => encoding.encode(letter))
+  description = each("CAFÉ", "\u{fffd}", "\u{1b}").repeat(typed.size)
+  with_shoot(() => {
+    write_file("film/breakdown.csv", "scene,eighths,description\n1,19,{description}\n")
+    write_file("typed", saved)
+    exit_code = run_command("film --edit --out day.eml").exit_code
+    if saved == text.bytes {
+      expect exit_code == 0 and text_of(read_file("day.eml") else "") == text
+    } else {
+      expect exit_code == 1 and read_file("day.eml") is none
+    }
+  })
+}

@@ -19,6 +19,11 @@ pub fn in_editor(draft: Draft) -> Draft {
     last user.any_editor returned :saved(text) and from_text(text, draft.subject) == result
   }
 
+  // std/user puts U+FFFD for each byte that it can't read, so such text may not be what was typed.
+  claim if succeeds {
+    last user.any_editor returned :saved(text) and not text.contains("\u{fffd}")
+  }
+
   shown = to_text(draft)
   match user.any_editor(shown, io.temp_folder(), ".txt") {
     :saved(text) if is_garbled(text, shown) => fail Abandoned.not_utf8(text)
