@@ -49,6 +49,6 @@
 - If the editor fails after saving, the message says where the changes are. If the email can't be
   saved after an edit, the draft is printed on standard error.
 - An edit that isn't saved as UTF-8 is refused, and printed on standard error. The sign of one is
-  that it has more replacement characters (U+FFFD) than the draft had.
+  a NUL or a replacement character (U+FFFD), so the editor is shown "?" for any U+FFFD in the report.
 - In an edit, CR LF and CR end a line as LF does. The subject is tidied as a sheet's cells are: runs
   of spaces become one, and control characters become U+FFFD.

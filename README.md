@@ -71,9 +71,11 @@ what the sheet reader makes of each file.
 - A count is worded as its whole pages and zero to seven eighths, or under a page as the fraction.
 
 **The edit and the email.**
-- The editor is given the report. The draft's text is all that it saved, apart from a `Subject:`
-  line at the top, which gives the subject, and an empty line after that. The proof takes as given
-  how line endings and the subject's spaces are tidied.
+- The editor is given the report, with "?" for any replacement character. The draft's text is all
+  that it saved, apart from a `Subject:` line at the top, which gives the subject, and an empty line
+  after that. The proof takes as given how line endings and the subject's spaces are tidied.
+- No draft is made from a save that came back with a replacement character, which is how bytes that
+  aren't UTF-8 come back.
 - What's handed over to be saved or printed is exactly the email that the mail library made from
   that draft, or with `--preview` the draft's text. Without `--edit`, the draft is the report.
 - That happens at most once, to the place that you asked for. With `--edit`, it doesn't happen
@@ -84,7 +86,7 @@ what the sheet reader makes of each file.
 - The rest of the wording: the subject and heading, the counts of completed scenes, descriptions,
   remarks, a scene's status and credit so far, and the lines of added scenes and pickups. Whole
   reports are compared with a simple model on generated shoots.
-- Starting the editor, tidying what it saved, and noticing that it isn't UTF-8.
+- Starting the editor, tidying what it saved, and noticing UTF-16.
 - That the email decodes to the draft, and reaches its file whole. A separate mail reader decodes
   edited emails, with accents, very long lines, lone dots and generated text, and all of the subject
   and text is compared with what the editor saved.

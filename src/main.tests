@@ -405,9 +405,15 @@ test "an edit in another encoding is refused and printed, and not mailed garbled
 test "a replacement character that was in the report doesn't stop an edit" with scenarios {
   with_shoot(() => {
     write_file("film/breakdown.csv", "scene,eighths,description\n1,19,CAF\u{fffd}\n")
-    body = run_command("film --preview").stdout + "We wrapped.\n"
-    expect body.contains("CAF\u{fffd}")
-    expect_edit_kept("Subject: News\n\n{body}", "News", body)
+    report = run_command("film --preview").stdout
+    expect report.contains("CAF\u{fffd}")
+
+    body = report.replace("CAF\u{fffd}", "CAF?")
+    expect run_command("film --edit --out day.eml") == CommandResult {}
+    expect text_of(read_file("day.eml") else "") == body
+
+    amended = body + "We wrapped.\n"
+    expect_edit_kept("Subject: News\n\n{amended}", "News", amended)
   })
 }
 

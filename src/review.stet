@@ -12,7 +12,7 @@ pub type Abandoned =
   | not_utf8(text: Text)
 
 pub fn in_editor(draft: Draft) -> Draft {
-  claim before user.any_editor(text, _, _) { text == to_text(draft) }
+  claim before user.any_editor(text, _, _) { text == to_text(draft).replace("\u{fffd}", "?") }
 
   // A draft only comes back if the editor ended well, and it's made from what was saved.
   claim if succeeds {
@@ -24,9 +24,10 @@ pub fn in_editor(draft: Draft) -> Draft {
     last user.any_editor returned :saved(text) and not text.contains("\u{fffd}")
   }
 
-  shown = to_text(draft)
+  // The report's own U+FFFD would look just like one of those.
+  shown = to_text(draft).replace("\u{fffd}", "?")
   match user.any_editor(shown, io.temp_folder(), ".txt") {
-    :saved(text) if is_garbled(text, shown) => fail Abandoned.not_utf8(text)
+    :saved(text) if is_garbled(text) => fail Abandoned.not_utf8(text.replace("\u{0}", ""))
     :saved(text) => from_text(text, draft.subject) else fail Abandoned.emptied
     :no_editor => fail Abandoned.no_editor
     :failed(_) => fail Abandoned.editor_failed
@@ -41,8 +42,8 @@ pub fn to_text(draft: Draft) -> Text {
   "Subject: {draft.subject}\n\n{draft.body}"
 }
 
-// Bytes that aren't UTF-8 come back from the editor as U+FFFD, which the report may have had too.
-fn is_garbled(saved: Str, shown: Str) -> Bool { saved.count("\u{fffd}") > shown.count("\u{fffd}") }
+// UTF-16 can pass for UTF-8, but with a NUL beside each plain letter.
+fn is_garbled(saved: Str) -> Bool { saved.contains("\u{fffd}") or saved.contains("\u{0}") }
 
 spec fn has_subject_line(text: Str) -> Bool {
   text.size >= 8 and text.bytes[..8].equals_no_case_ascii("subject:")
