@@ -79,3 +79,15 @@ expect_text drafts/*.txt 'We wrapped early.'
 
 expect_exit 3 env EDITOR=./amend "$PROGRAM" film --edit --out nowhere/day.eml
 expect_text err 'We wrapped early.'
+
+# An editor draws on standard output, so the email can't go there, under any name.
+printf '#!/bin/sh\necho drawn\n./amend "$1"\n' > draw_and_amend
+chmod +x draw_and_amend
+ln -s /dev/stdout screen
+for name in /dev/stdout /dev/fd/1 screen; do
+  { code=0; EDITOR=./draw_and_amend "$PROGRAM" film --edit --out $name 2> err || code=$?
+    echo $code > code; } | cat > piped
+  [ ! -s piped ] || { echo "--out $name piped: $(head -3 piped)"; exit 1; }
+  expect_text code 2
+  expect_text err '--edit needs --out'
+done
