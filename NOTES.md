@@ -45,7 +45,8 @@
   quotes: split at the separator, it has a page count, and in the notes also a yes or no.
 - The counts of completed scenes leave out added scenes.
 - `--out` replaces its file, even one with an earlier edit, but is refused for one of the inputs.
-- `--edit` needs `--out`. If the draft's `Subject:` line is removed or blank, the usual one is used.
+- `--edit` needs an `--out` that isn't standard output, where the editor draws.
+- If the draft's `Subject:` line is removed or blank, the usual one is used.
 - If the editor fails after saving, the message says where the changes are. If the email can't be
   saved after an edit, the draft is printed on standard error.
 - An edit that isn't saved as UTF-8 is refused, and printed on standard error. The sign of one is

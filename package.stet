@@ -2,7 +2,8 @@ stet 55 sha384:26ddffcae810c9e652173bd82c143449b901fbec22662ef3d37be99e9c436ea6b
 
 // All that this program may access. If its code needs more, stet check says what to add.
 limits src/main.stet
-  may read $1
+  // Standard output is only looked at, to see whether --out names it.
+  may read $1, /dev/stdout
   may edit $--out, $TMPDIR, /tmp
   // The user's editor is started through the shell.
   may run sh -c *

@@ -34,11 +34,18 @@ fn read_shoot(options: Options) -> (Production, Report) {
   shoot = options.shoot.path()
   production = folder.read_production(shoot)
   report = folder.read_report(shoot, production.title, options.date)
-  if options.out is some(out) and folder.is_input(shoot, out.path()) {
-    fail folder.BadFile { message: "{out.text()}: --out can't be among the files that are read" }
+  if options.out is some(out) { check_out(out, options) }
+  (production, report)
+}
+
+fn check_out(out: cli.File, options: Options) {
+  if options.review and io.is_same_file(out.path(), "/dev/stdout") {
+    fail folder.BadFile { message: "--edit needs --out to be a file, and not standard output" }
   }
 
-  (production, report)
+  if folder.is_input(options.shoot.path(), out.path()) {
+    fail folder.BadFile { message: "{out.text()}: --out can't be among the files that are read" }
+  }
 }
 
 // A mistyped scene number looks just like an added scene, and would lose its credit.

@@ -84,10 +84,14 @@ expect_text err 'We wrapped early.'
 printf '#!/bin/sh\necho drawn\n./amend "$1"\n' > draw_and_amend
 chmod +x draw_and_amend
 ln -s /dev/stdout screen
-for name in /dev/stdout /dev/fd/1 screen; do
-  { code=0; EDITOR=./draw_and_amend "$PROGRAM" film --edit --out $name 2> err || code=$?
+expect_nothing_piped() {
+  { code=0; EDITOR=./draw_and_amend "$PROGRAM" film --edit --out "$1" 2> err || code=$?
     echo $code > code; } | cat > piped
-  [ ! -s piped ] || { echo "--out $name piped: $(head -3 piped)"; exit 1; }
+  [ ! -s piped ] || { echo "--out $1 piped: $(head -3 piped)"; exit 1; }
   expect_text code 2
-  expect_text err '--edit needs --out'
-done
+  expect_text err "$2"
+}
+
+expect_nothing_piped /dev/stdout '--edit needs --out'
+expect_nothing_piped /dev/fd/1 '--edit needs --out'
+expect_nothing_piped screen 'access is denied'
