@@ -95,3 +95,12 @@ expect_nothing_piped() {
 expect_nothing_piped /dev/stdout '--edit needs --out'
 expect_nothing_piped /dev/fd/1 '--edit needs --out'
 expect_nothing_piped screen 'access is denied'
+
+# A link may lead into notes/ before its file is there.
+ln -s film/notes/2027-01-05.csv tomorrow
+expect_exit 2 "$PROGRAM" film --out tomorrow
+[ "$(ls film/notes)" = 2027-01-04.csv ]
+
+# A pipe is no input. This is how a shell passes --out >(sendmail -t -i).
+"$PROGRAM" film --out /dev/fd/3 3>&1 > /dev/null | cat > piped
+expect_text piped 'Shot so far: 2 3/8'
