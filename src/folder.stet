@@ -1,4 +1,5 @@
 // Reads a shoot's folder: production.txt, breakdown.csv, and a file in notes/ for each day.
+import file_details
 import io
 import time
 import ./input { Mistake }
@@ -87,9 +88,12 @@ fn notes_file(notes: Path, date: time.Date) -> Path { "{notes}/{date}.csv" }
 
 // Says whether saving to this path would overwrite one of the shoot's files, or add to its notes.
 pub fn is_input(shoot: Path, path: Path) -> Bool {
+  if io.stat(path)?.kind is some(:pipe | :socket) { return false }
+
+  // A save follows a link, even to a file that isn't there yet.
   io.is_same_file(path, "{shoot}/production.txt")
     or io.is_same_file(path, "{shoot}/breakdown.csv")
-    or io.is_within(path, notes_folder(shoot))
+    or io.is_within(file_details.resolve_link(path), notes_folder(shoot))
 }
 
 // A misnamed file is refused, since passing over it would leave a day's pages out of the totals.
