@@ -36,3 +36,8 @@ test "other mistakes are explained" {
   expect mistake_in("Title: A")?.message == "there has to be one From: line"
   expect mistake_in("Title: A\nFrom: a@example.com")?.message == "there has to be a To: line"
 }
+
+test "a line that ends with CR alone doesn't hide the next producer" {
+  production = read("From: sam@example.com\nTitle: Home\rTo: a@example.com\nTo: b@example.com\n")
+  expect production.title == "Home" and production.producers.size == 2
+}
