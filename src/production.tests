@@ -41,3 +41,16 @@ test "a line that ends with CR alone doesn't hide the next producer" {
   production = read("From: sam@example.com\nTitle: Home\rTo: a@example.com\nTo: b@example.com\n")
   expect production.title == "Home" and production.producers.size == 2
 }
+
+test "every producer is read, in any order of lines and with any endings" {
+  var lines: List<Text> = ["To: a@example.com", "From: sam@example.com", "To: b@example.com"]
+  lines.insert(each(0..=3), "Title: Home")
+
+  var text = ""
+  for line in lines { text.add(line + each("\n", "\r\n", "\r")) }
+
+  production = read(text)
+  expect production.title == "Home" and production.sender.address.as_str() == "sam@example.com"
+  expect production.producers.map(to => "{to.address.as_str()}")
+    == ["a@example.com", "b@example.com"]
+}
