@@ -51,5 +51,6 @@
   saved after an edit, the draft is printed on standard error.
 - An edit that isn't saved as UTF-8 is refused, and printed on standard error. The sign of one is
   a NUL or a replacement character (U+FFFD), so the editor is shown "?" for any U+FFFD in the report.
-- In an edit, CR LF and CR end a line as LF does. The subject is tidied as a sheet's cells are: runs
-  of spaces become one, and control characters become U+FFFD.
+- In an edit and in production.txt, CR LF and CR end a line as LF does.
+- An edited subject is tidied as a sheet's cells are: runs of spaces become one, and control
+  characters become U+FFFD.

@@ -5,6 +5,11 @@ import unicode
 // Something that a person has to correct in a file.
 pub data Mistake { line: Int?, message: Text }
 
+// Removes the byte-order mark, and ends every line with LF. Some editors use CR LF, or CR alone.
+pub fn plain_text(saved: Str) -> Text {
+  saved.trim_prefix("\u{feff}").replace("\r\n", "\n").replace("\r", "\n")
+}
+
 // Makes text fit on one line of the report, whatever a spreadsheet cell held.
 pub fn one_line(text: Str) -> Text {
   printf.replace_control_chars(unicode.trim(text).words().list().join(" "))

@@ -223,7 +223,7 @@ test "the saved email has the preview's text, accents and all" with scenarios {
 }
 
 test "any title and name make a valid email" (words: Text) with scenarios {
-  typed = words.replace("\n", "\r").replace("<", "").replace("@", "")
+  typed = words.replace("\n", "\t").replace("\r", "\t").replace("<", "").replace("@", "")
   with_shoot(() => {
     from = "From: {typed} <sam@example.com>"
     write_file("film/production.txt", "Title: A{typed}\n{from}\nTo: lee@example.com")

@@ -6,7 +6,7 @@ pub data Production { title: Text, sender: smtp.Mailbox, producers: List<smtp.Ma
 
 pub fn read(text: Str) -> Production {
   var titles = List<Text>(), senders = List<smtp.Mailbox>(), producers = List<smtp.Mailbox>()
-  for index, typed in text.trim_prefix("\u{feff}").lines() {
+  for index, typed in input.plain_text(text).lines() {
     line = input.one_line(typed)
     if line.is_empty() { continue }
 

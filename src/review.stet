@@ -51,7 +51,7 @@ spec fn has_subject_line(text: Str) -> Bool {
 
 // Returns none if no report is left. Any other text is accepted, so that no edit is thrown away.
 fn from_text(saved: Str, usual_subject: Str) -> Draft? {
-  spec typed_text = plain_text(saved)
+  spec typed_text = input.plain_text(saved)
   spec top = typed_text.cut('\n').0
 
   // Without a Subject line, the body is all that was saved.
@@ -78,7 +78,7 @@ fn from_text(saved: Str, usual_subject: Str) -> Draft? {
 
   claim if result is some(draft) { not draft.body.is_blank() }
 
-  text = plain_text(saved)
+  text = input.plain_text(saved)
   var draft = Draft { subject: usual_subject, body: text }
 
   (first_line, rest) = text.cut('\n')
@@ -89,9 +89,4 @@ fn from_text(saved: Str, usual_subject: Str) -> Draft? {
   }
 
   if draft.body.is_blank() { none } else { draft }
-}
-
-// Removes the byte-order mark, and ends every line with LF. Some editors use CR LF, or CR alone.
-fn plain_text(saved: Str) -> Text {
-  saved.trim_prefix("\u{feff}").replace("\r\n", "\n").replace("\r", "\n")
 }
