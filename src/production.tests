@@ -54,3 +54,7 @@ test "every producer is read, in any order of lines and with any endings" {
   expect production.producers.map(to => "{to.address.as_str()}")
     == ["a@example.com", "b@example.com"]
 }
+
+test "a nickname at the end of a name keeps its closing quote" {
+  expect parse_mailbox(`Jo "JJ" <jo@example.com>`)?.name == `Jo "JJ"`
+}
