@@ -58,3 +58,9 @@ test "every producer is read, in any order of lines and with any endings" {
 test "a nickname at the end of a name keeps its closing quote" {
   expect parse_mailbox(`Jo "JJ" <jo@example.com>`)?.name == `Jo "JJ"`
 }
+
+test "a name is kept as it's typed, apart from quotes around all of it" {
+  name = each("Jo", `Jo "JJ"`, `"JJ" Lee`, `Jo "JJ" Lee`, "Lee, Jo", `Jo"`)
+  typed = each(name, "\"{name}\"")
+  expect parse_mailbox("{typed} <jo@example.com>")?.name == name
+}
