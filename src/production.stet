@@ -41,9 +41,11 @@ fn parse_mailbox(text: Str) -> smtp.Mailbox? {
     else return smtp.Mailbox { name: "", address: try smtp.Address.parse(text) }
 
   address = try smtp.Address.parse(try bracketed.strip_suffix(">"))
-  unquoted = name.trim().trim_prefix("\"").trim_suffix("\"")
+  unquoted = inside_quotes(name.trim()) else name.trim()
 
   // In "a@example.com, Bo <b@example.com>", the first producer would be taken for part of a name.
   if unquoted.contains("@") and unquoted != address.as_str() { return none }
   smtp.Mailbox { name: unquoted, address }
 }
+
+fn inside_quotes(text: Str) -> Str? { (try text.strip_prefix("\"")).strip_suffix("\"") }
