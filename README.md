@@ -53,7 +53,7 @@ These hold whenever a report is made. That good files do get a report is only te
 **The days.** The report has one day for each file in notes/ that's named for a date up to its own,
 in order of date, and no others. Its date is the one in `--date`, or else the latest. If one of
 those files can't be read, there's no report. The proof starts from the folder's listing and from
-what the sheet reader makes of each file.
+what the sheet reader makes of each file. The script is what it makes of the breakdown.
 
 **The credit,** for any breakdown and any days of notes:
 - A scene is credited with exactly what was shot of it through the day it was first completed, up to
@@ -75,22 +75,25 @@ what the sheet reader makes of each file.
   that it saved, apart from a `Subject:` line at the top, which gives the subject, and an empty line
   after that. The proof takes as given how line endings and the subject's spaces are tidied.
 - No draft is made from a save that came back with a replacement character, which is how bytes that
-  aren't UTF-8 come back.
+  aren't UTF-8 come back. A save is only turned down for that, for a NUL, or if no text is left.
 - What's handed over to be saved or printed is exactly the email that the mail library made from
   that draft, or with `--preview` the draft's text. Without `--edit`, the draft is the report.
-- That happens at most once, to the place that you asked for. With `--edit`, it doesn't happen
-  unless the editor ended well and left some text.
+- That happens at most once, to the place that you asked for, and only if the check for an input
+  has passed that place. With `--edit`, it doesn't happen unless the editor ended well and left some
+  text.
+- The email is from the sender and to all of the producers that were read from production.txt.
 
 ## What's only tested
-- Forming the files' paths, reading a sheet's rows and page counts, and reading production.txt.
+- Forming the files' paths, reading a sheet's rows and page counts, noticing stray quotes, and
+  reading production.txt.
 - The rest of the wording: the subject and heading, the counts of completed scenes, descriptions,
   remarks, a scene's status and credit so far, and the lines of added scenes and pickups. Whole
   reports are compared with a simple model on generated shoots.
-- Starting the editor, tidying what it saved, and noticing UTF-16.
+- Starting the editor, tidying what it saved, and that a save in Latin-1 or UTF-16 is noticed.
 - That the email decodes to the draft, and reaches its file whole. A separate mail reader decodes
   edited emails, with accents, very long lines, lone dots and generated text, and all of the subject
   and text is compared with what the editor saved.
-- Refusing an `--out` that's one of the inputs.
+- Telling whether `--out` is one of the inputs, or standard output.
 
 The mail library checks the names and the subject on every run, and the command would stop if one
 weren't valid. Sending the email from a mail program is untested.

@@ -6,7 +6,7 @@ import ./input { Mistake }
 import ./production { Production }
 import ./report { Report }
 import ./sheets
-import ./shoot { Day }
+import ./shoot { Day, Script }
 
 pub data BadFile { message: Text }
 
@@ -39,13 +39,18 @@ pub fn read_report(shoot: Path, title: Str, wanted: time.Date?) -> Report {
       }
   }
 
+  // Its script is what the sheet reader makes of the breakdown.
+  claim if succeeds {
+    last read_script(shoot) returned script and identical(result.script, script)
+  }
+
   claim if succeeds and wanted is some(date) { result.date == date }
   claim if succeeds and wanted is none {
     last io.list_names returned names
       and every date: time.Date { not has_notes(names, date) or date <= result.date }
   }
 
-  script = read_file("{shoot}/breakdown.csv", text => sheets.read_breakdown(text))
+  script = read_script(shoot)
 
   notes = notes_folder(shoot)
   dates = shoot_dates(notes, io.list_names(notes))
@@ -53,6 +58,16 @@ pub fn read_report(shoot: Path, title: Str, wanted: time.Date?) -> Report {
   today = dates.find(date) else fail bad_file(notes, "there are no notes for {date}")
 
   Report { title, date, script, days: read_days(notes, dates[..today + 1]) }
+}
+
+fn read_script(shoot: Path) -> Script {
+  claim if succeeds {
+    last io.read_text returned text
+      and last sheets.read_breakdown(text) returned script
+      and identical(result, script)
+  }
+
+  read_file("{shoot}/breakdown.csv", text => sheets.read_breakdown(text))
 }
 
 fn read_days(notes: Path, dates: [time.Date]) -> List<Day> {

@@ -105,6 +105,13 @@ fn run(options: Options) {
   claim before review.in_editor(shown) { is_generated(shown) }
   claim before email.write(_, mailed) { is_final(mailed, options) }
 
+  // It goes from the sender to the producers who were read from this shoot's folder.
+  claim before email.write(addressed, _) {
+    last folder.read_production(shoot) returned read
+      and shoot == options.shoot.path()
+      and identical(addressed, read)
+  }
+
   // What's written is that email, or with --preview that draft's text.
   claim before write_output(_, text) {
     if not options.preview {
@@ -119,6 +126,11 @@ fn run(options: Options) {
   // It's written once, where the user asked, and a run that succeeds has written it.
   claim before write_output(out, _) { out == options.out?.path() and not write_output called }
   claim succeeds == (write_output returned _)
+
+  // Nothing is saved to a path until it's known not to be one of the shoot's files.
+  claim before write_output(out, _) {
+    if out is some(path) { folder.is_input(options.shoot.path(), path) returned false }
+  }
 
   (production, report) = read_shoot(options) catch e {
     fail Failure.bad_input(match e {

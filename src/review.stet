@@ -24,6 +24,14 @@ pub fn in_editor(draft: Draft) -> Draft {
     last user.any_editor returned :saved(text) and not text.contains("\u{fffd}")
   }
 
+  // Nothing else that the editor saved is thrown away, unless no report is left.
+  claim if last user.any_editor returned :saved(text) {
+    succeeds == (not is_garbled(text) and from_text(text, draft.subject) is not none)
+  }
+
+  // The editor's own file is the only one that's touched.
+  claim never uses files except [user.any_editor]
+
   // The report's own U+FFFD would look just like one of those.
   shown = to_text(draft).replace("\u{fffd}", "?")
   match user.any_editor(shown, io.temp_folder(), ".txt") {
