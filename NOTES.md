@@ -12,6 +12,17 @@
   So it writes a whole message, for a mail program to send, and never uses the network.
 - **How are whole pages and nothing shown?** The spec says "whole pages and eighths" of every count,
   so they are "2 0/8" and "0/8", and not "2" and "0".
+- **Is closing the editor without a change an approval?** It's taken as one, so the email is written.
+  So it is if the editor returns at once, as `code` does without `--wait`. It could ask first.
+- **Should a second run replace an edited email?** `--out` replaces its file, even one with an earlier
+  edit. It could refuse unless told to.
+- **Should a missing day be noticed?** A day whose file is gone, or is a cloud drive's hidden
+  placeholder, looks like a day off, and its pages drop out of the totals. Noticing that would take
+  a list of shooting days, or a record of earlier reports.
+- **Can a sheet have a row of totals?** Every row is a scene, so a breakdown that ends with "Total"
+  has its pages counted twice. Such a row could be refused by its name.
+- **Should an edit in another encoding be converted?** It's refused and printed, without its accents,
+  since the editor library doesn't return the bytes. A pasted U+FFFD is refused in the same way.
 
 ## Rules that must always hold
 1. No scene is credited with more than its length, or with more than was shot of it.
@@ -44,7 +55,7 @@
 - A quoted cell may have several lines, but is refused if it looks like rows between two stray
   quotes: split at the separator, it has a page count, and in the notes also a yes or no.
 - The counts of completed scenes leave out added scenes.
-- `--out` replaces its file, even one with an earlier edit, but is refused for one of the inputs.
+- `--out` may be a pipe. It's refused for one of the inputs or a place in notes/, even through a link.
 - `--edit` needs an `--out` that isn't standard output, where the editor draws.
 - If the draft's `Subject:` line is removed or blank, the usual one is used.
 - If the editor fails after saving, the message says where the changes are. If the email can't be

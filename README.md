@@ -14,10 +14,11 @@ It doesn't send anything. Open the .eml file in your mail program, or pass it to
 Without `-i`, sendmail ends the message at a line that has only a dot.
 
 `--edit` opens the subject and the text in the editor that VISUAL or EDITOR names. To give up,
-delete the text, or quit with an error, as with vim's `:cq`. Save it as UTF-8.
+delete the text, or quit with an error, as with vim's `:cq`. Save it as UTF-8. An editor with
+a window of its own has to wait until you close it, as with `EDITOR='code --wait'`.
 
 It exits with 1 if the edit was given up or failed, 2 for a mistake in the files or the options, and
-3 if the email couldn't be saved.
+3 if the email couldn't be saved. If it prints to a pipe that's been closed, it exits with 141.
 
 ## A shoot's folder
 Copy example/ to start. The files are UTF-8, and the command never changes them.
