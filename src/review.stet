@@ -24,15 +24,18 @@ pub fn in_editor(draft: Draft) -> Draft {
     last user.any_editor returned :saved(text) and not text.contains("\u{fffd}")
   }
 
-  // Nothing else that the editor saved is thrown away, unless no report is left.
+  // A save is only turned down for that, for a NUL, or if no report is left.
   claim if last user.any_editor returned :saved(text) {
-    succeeds == (not is_garbled(text) and from_text(text, draft.subject) is not none)
+    succeeds
+      or text.contains("\u{fffd}")
+      or text.contains("\u{0}")
+      or from_text(text, draft.subject) is none
   }
 
   // The editor's own file is the only one that's touched.
   claim never uses files except [user.any_editor]
 
-  // The report's own U+FFFD would look just like one of those.
+  // The report's own U+FFFD would come back looking like a byte that couldn't be read.
   shown = to_text(draft).replace("\u{fffd}", "?")
   match user.any_editor(shown, io.temp_folder(), ".txt") {
     :saved(text) if is_garbled(text) => fail Abandoned.not_utf8(text.replace("\u{0}", ""))
