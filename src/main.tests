@@ -150,6 +150,81 @@ test "a mistake on any day so far is shown with its file and line" with scenario
   })
 }
 
+const remove_totals = "remove this row of totals, or it would be counted as a scene"
+
+const two_scenes = """
+  scene,pages,description
+  1,2 3/8,INT. KITCHEN - DAY
+  2,1,EXT. YARD - DAY
+
+  """
+
+test "a row of totals in the breakdown is refused, and not counted as a scene" with scenarios {
+  with_shoot(() => {
+    remove_file("film/notes/2027-01-05.csv")
+    write_file("film/notes/2027-01-04.csv", "scene,pages,complete\n1,2 3/8,yes\n2,1,yes\n")
+    write_file("film/breakdown.csv", two_scenes + "Total,3 3/8,\n")
+    expect run_command("film --preview") == refusal("film/breakdown.csv: line 4: {remove_totals}")
+
+    write_file("film/breakdown.csv", "scene,eighths\n1,19\nAct 1 SUBTOTAL:,19\n2,8\n")
+    expect run_command("film --preview") == refusal("film/breakdown.csv: line 3: {remove_totals}")
+  })
+}
+
+test "a row of totals in any day's notes so far is refused" with scenarios {
+  date = each("2027-01-04", "2027-01-05")
+  notes = "scene,pages,complete\n1,2 3/8,yes\ntotal,2 3/8," + each("no", "")
+  with_shoot(() => {
+    write_file("film/notes/{date}.csv", notes)
+    expect run_command("film --preview")
+      == refusal("film/notes/{date}.csv: line 3: {remove_totals}")
+  })
+}
+
+test "a description or a remark may speak of totals" with scenarios {
+  with_shoot(() => {
+    remove_file("film/notes/2027-01-05.csv")
+    write_file(
+      "film/breakdown.csv",
+      "scene,pages,description\n1,2 3/8,EXT. FIELD - TOTAL ECLIPSE\n2,1,Total\n",
+    )
+    write_file(
+      "film/notes/2027-01-04.csv",
+      "scene,pages,complete,remarks\n1,2 3/8,yes,Total of 6 takes\n",
+    )
+    expect run_command("film --preview") == CommandResult {
+      stdout: """
+        Home
+        Daily progress report
+        Day 1, Monday 4 January 2027
+
+        PAGES
+        Today: 2 3/8
+        Before today: 0/8
+        Shot so far: 2 3/8
+        Remaining: 1 0/8
+        Script total: 3 3/8
+
+        SCENES
+        Completed today: 1
+        Completed so far: 1 of 2
+
+        TODAY'S SCENES
+        Scene 1: EXT. FIELD - TOTAL ECLIPSE
+          Shot 2 3/8, credited 2 3/8. Complete, at 2 3/8 of 2 3/8.
+          Total of 6 takes
+
+        ADDED SCENES (not in the breakdown, so no credit)
+        None
+
+        PICKUPS (completed on an earlier day, so no credit)
+        None
+
+        """,
+    }
+  })
+}
+
 test "misnamed notes are refused, and a spreadsheet's lock is passed over" with scenarios {
   with_shoot(() => {
     for name in [".DS_Store", "~$2027-01-05.csv", "2027-01-05.csv~"] {
