@@ -157,7 +157,7 @@ fn Report.listing(self, section: Section) -> Text {
   text
 }
 
-fn Report.entry(self, section: Section, number: Str) -> Text {
+fn Report.entry(self, section: Section, number: SceneNumber) -> Text {
   // It names the scene, and its next line is about today's note on that scene.
   spec line = @progress(section, number, @today().notes[number])
   claim result.starts_with("Scene {number}")
@@ -174,7 +174,7 @@ fn Report.scene_heading(self, number: Str) -> Text {
   if description.is_empty() { "Scene {number}" } else { "Scene {number}: {description}" }
 }
 
-fn Report.progress(self, section: Section, number: Str, note: Note) -> Text {
+fn Report.progress(self, section: Section, number: SceneNumber, note: Note) -> Text {
   // The credit that's printed is the one that adds up to the day's total.
   claim every earned: Eighths {
     if section == :scenes and earned == line_credit(self, number) {

@@ -179,3 +179,53 @@ fn Layout.words_between(self, marks: [Separator]) -> Text {
   cell = "word" + marks.map(mark => "{mark.text}word").join("")
   if marks.has(@separator) { "\"{cell}\"" } else { cell }
 }
+
+// What may stand on either side of a word in a cell.
+table Affix | text: Str {
+  sub       | "Sub"
+  grand     | "GRAND "
+  number    | "12"
+  plural    | "s"
+  colon     | ":"
+  accent    | "é"
+}
+
+type RowIndex = Int where 0 <= it <= 2
+
+test "a row is refused as totals just when its scene has that word, however it's written" (
+  layout: Layout,
+  before: List<Affix>,
+  capitals: [Bool; 5],
+  after: List<Affix>,
+  index: RowIndex,
+) {
+  word = each("total", "tota", "otal", "to tal")
+  var label = before.map(affix => affix.text).join("")
+  for at, letter in word.bytes {
+    label.push_char(Char(if capitals[at % 5] { letter.upper_ascii() } else { letter }))
+  }
+
+  label.add(after.map(affix => affix.text).join(""))
+
+  var notes = layout.line(["scene", "pages", "complete"], "remarks")
+  var breakdown = layout.line(["scene", "eighths"], "description")
+  for at in 0..3 {
+    scene: Text = if at == index { label } else { "{at}" }
+    notes.add(layout.line([scene, "1/8", "no"], "Total"))
+    breakdown.add(layout.line([scene, "1"], "Total"))
+  }
+
+  scene_count = {
+    if each(false, true) {
+      read_breakdown(breakdown).scenes.size
+    } else {
+      read_notes(notes).notes.size
+    }
+  } catch mistake {
+    expect word == "total"
+    expect mistake.line == index + 2 and mistake.message.starts_with("remove this row of totals")
+    return
+  }
+
+  expect word != "total" and scene_count == 3
+}

@@ -1,8 +1,8 @@
 // The facts that a report is worked out from: the script breakdown, and each day's scene notes.
 import ./pages { Eighths }
 
-// A scene's name in the script, such as "12A".
-pub type SceneNumber = Text
+// A scene's name in the script, such as "12A". A sheet's row of totals is never a scene.
+pub type SceneNumber = Text where not it.lower_ascii().contains("total")
 
 pub data Scene { length: Eighths, description: Text = "" }
 
@@ -22,7 +22,7 @@ pub table Problem | message: Str {
 
 pub fn Script.new() -> Script { Script { scenes: Map(), length: 0 } }
 
-pub fn Script.add(edit self, number: Str, take scene: Scene) {
+pub fn Script.add(edit self, number: SceneNumber, take scene: Scene) {
   claim fails == ((old @scenes).has(number) or old @length + scene.length > Int.max_value())
   claim if succeeds { @scenes.get(number) == scene }
   claim every other: Text {
@@ -38,7 +38,7 @@ pub fn Day.new() -> Day { Day { notes: Map() } }
 
 // A scene may be noted several times in a day, as when the unit goes back to it after lunch. Its
 // pages then add up, and it's complete if any of the notes says so.
-pub fn Day.add(edit self, number: Str, note: Note) {
+pub fn Day.add(edit self, number: SceneNumber, note: Note) {
   claim fails == ((old self).shot(number) + note.shot > Int.max_value())
   claim if succeeds {
     @shot(number) == (old self).shot(number) + note.shot
