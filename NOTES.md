@@ -19,8 +19,6 @@
 - **Should a missing day be noticed?** A day whose file is gone, or is a cloud drive's hidden
   placeholder, looks like a day off, and its pages drop out of the totals. Noticing that would take
   a list of shooting days, or a record of earlier reports.
-- **Can a sheet have a row of totals?** Every row is a scene, so a breakdown that ends with "Total"
-  has its pages counted twice. Such a row could be refused by its name.
 - **Should an edit in another encoding be converted?** It's refused and printed, without its accents,
   since the editor library doesn't return the bytes. A pasted U+FFFD is refused in the same way.
 
@@ -35,6 +33,7 @@
 6. The email says what the assistant director saved in the editor, and there's no email if the edit
    was abandoned.
 7. Each of the day's scenes is listed once, and the credit on their lines adds up to the day's total.
+8. No row with "total" in its scene is ever counted as a scene.
 
 ## Other rules
 - With no `--date`, the report is for the latest day that has notes, whatever the clock says.

@@ -44,6 +44,9 @@ since the totals are worked out from them each time. To correct a day, change it
 Either sheet may have a `pages` column (`2 3/8`, `3/8` or `2`) or an `eighths` column (`19`). Use
 eighths if your spreadsheet turns 3/8 into a date.
 
+Leave sums out of both sheets. A row whose scene has "total" in it, in any case, is refused as a
+mistake, but a sum under another name, such as "All", is still read as a scene.
+
 A *pickup* is a scene that was completed on an earlier day, and an *added scene* is one that isn't
 in the breakdown. Neither earns credit. Marking a scene complete doesn't credit pages that weren't
 noted as shot.
@@ -55,6 +58,9 @@ These hold whenever a report is made. That good files do get a report is only te
 in order of date, and no others. Its date is the one in `--date`, or else the latest. If one of
 those files can't be read, there's no report. The proof starts from the folder's listing and from
 what the sheet reader makes of each file. The script is what it makes of the breakdown.
+
+**The scenes.** No scene in the script or in a day has "total" in its number, in any case. That rule
+is checked on every row that's read. The refusal's message and its line are only tested.
 
 **The credit,** for any breakdown and any days of notes:
 - A scene is credited with exactly what was shot of it through the day it was first completed, up to

@@ -46,7 +46,7 @@ spec fn belongs_in(report: Report, section: Section, number: Str) -> Bool {
 }
 
 // Each of the day's scenes is listed exactly once, and no other scene is listed.
-pub proof fn each_scene_is_listed_once(report: Report, number: Text) {
+pub proof fn each_scene_is_listed_once(report: Report, number: SceneNumber) {
   claim report.scenes_in(:scenes).count_of(number)
       + report.scenes_in(:added).count_of(number)
       + report.scenes_in(:pickups).count_of(number)
@@ -82,7 +82,7 @@ pub proof fn lines_add_up_to_today(report: Report) {
 
 // Returns today's scenes that belong in this section, in the order of the notes.
 pub fn Report.scenes_in(self, section: Section) -> List<SceneNumber> {
-  claim every number: Text {
+  claim every number: SceneNumber {
     result.count_of(number) == if belongs_in(self, section, number) { 1 } else { 0 }
   }
 

@@ -124,7 +124,8 @@ fn Row.cell(self, heading: Str) -> Str { @cells.get(heading) else "" }
 
 fn Row.scene_number(self) -> SceneNumber {
   if @cell("scene").is_empty() { fail @mistake("the scene is missing") }
-  unicode.upper(@cell("scene"))
+  SceneNumber.of(unicode.upper(@cell("scene")))
+    else fail @mistake("remove this row of totals, or it would be counted as a scene")
 }
 
 fn Row.page_count(self) -> Eighths {
