@@ -239,6 +239,56 @@ test "misnamed notes are refused, and a spreadsheet's lock is passed over" with 
   })
 }
 
+// When iCloud takes a file off the disk, it leaves a hidden one in its place.
+fn write_placeholder(date: Str) { write_file("film/notes/.{date}.csv.icloud", "placeholder\n") }
+
+fn refusal_until_downloaded(date: Str) -> CommandResult {
+  refusal("film/notes: download the notes for {date}, which iCloud has taken off this disk")
+}
+
+test "an earlier day that's only in iCloud stops the report, and isn't left out" with scenarios {
+  command = "film --preview " + each("", "--date 2027-01-05")
+  with_shoot(() => {
+    remove_file("film/notes/2027-01-04.csv")
+    write_placeholder("2027-01-04")
+    expect run_command(command) == refusal_until_downloaded("2027-01-04")
+  })
+}
+
+test "a latest day that's only in iCloud stops all but an earlier day's report" with scenarios {
+  with_shoot(() => {
+    first_day = run_command("film --preview --date 2027-01-04")
+    remove_file("film/notes/2027-01-05.csv")
+    write_placeholder("2027-01-05")
+    expect run_command("film --preview") == refusal_until_downloaded("2027-01-05")
+    expect run_command("film --date 2027-01-05") == refusal_until_downloaded("2027-01-05")
+    expect run_command("film --preview --date 2027-01-04") == first_day
+  })
+}
+
+test "a placeholder beside its file is passed over, as other hidden files are" with scenarios {
+  with_shoot(() => {
+    usual = run_command("film --preview")
+    write_placeholder("2027-01-04")
+    for name in [
+      ".2027-01-03.csv.swp",
+      ".2027-01-03.csv",
+      ".2027-01-03.icloud",
+      ".2027-01-03.csv.icloud~",
+      "..2027-01-03.csv.icloud",
+      ".2027-1-3.csv.icloud",
+      ".2026-02-30.csv.icloud",
+      ".icloud",
+      ".2027-01-03.csv.ICLOUD",
+      ".2027-01-03 2.csv.icloud",
+    ] {
+      write_file("film/notes/{name}", "junk")
+    }
+
+    expect run_command("film --preview") == usual
+  })
+}
+
 test "missing files are named" with scenarios {
   with_shoot(() => {
     expect run_command("film --date 2027-01-06")
