@@ -23,6 +23,8 @@ spec fn is_ascending(dates: [time.Date]) -> Bool {
 
 spec fn has_notes(names: [Text], date: time.Date) -> Bool { names.has("{date}.csv") }
 
+spec fn has_placeholder(names: [Text], date: time.Date) -> Bool { names.has(".{date}.csv.icloud") }
+
 // Reports on the day `wanted`, or else on the latest day with notes. Later days aren't read.
 pub fn read_report(shoot: Path, title: Str, wanted: time.Date?) -> Report {
   // The report has the notes of every day up to its date, once each and in order, and no others.
@@ -36,6 +38,15 @@ pub fn read_report(shoot: Path, title: Str, wanted: time.Date?) -> Report {
       and dates.last() == result.date
       and every date: time.Date {
         dates.has(date) == (has_notes(names, date) and date <= result.date)
+      }
+  }
+
+  // It leaves out no day that iCloud has a placeholder for, unless an earlier day was asked for.
+  claim if succeeds {
+    last io.list_names returned names
+      and last read_days(_, dates) returned _
+      and every date: time.Date {
+        not has_placeholder(names, date) or dates.has(date) or (wanted else date) < date
       }
   }
 

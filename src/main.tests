@@ -289,6 +289,40 @@ test "a placeholder beside its file is passed over, as other hidden files are" w
   })
 }
 
+type Stored = day_off | on_disk | in_icloud | in_both
+
+test "a report has every day that was worked, or else names the first one to download" (
+  stored: [Stored; 9],
+  wanted: CalendarDay?,
+) with scenarios {
+  with_shoot(() => {
+    remove_file("film/notes/2027-01-04.csv")
+    remove_file("film/notes/2027-01-05.csv")
+    write_file("film/notes/.keep", "")
+    for day, date in calendar {
+      if stored[day] is :in_icloud | :in_both { write_placeholder(date) }
+      if stored[day] is :on_disk | :in_both {
+        write_file("film/notes/{date}.csv", "scene,eighths,complete\n1,8,no\n")
+      }
+    }
+
+    write_file("film/breakdown.csv", "scene,pages\n1,1000\n")
+    option = if wanted is some(day) { "--date {calendar[day]}" } else { "" }
+    result = run_command("film --preview {option}")
+
+    so_far = stored[..(wanted else 8) + 1]
+    worked = so_far.count(day => day != :day_off)
+    if so_far.find(:in_icloud) is some(day) {
+      expect result == refusal_until_downloaded(calendar[day])
+    } else if worked == 0 or (wanted is some(day) and stored[day] == :day_off) {
+      expect result.exit_code == 2 and result.stderr.contains("there are no notes")
+    } else {
+      expect result.exit_code == 0 and result.stdout.contains("\nDay {worked}, ")
+      expect result.stdout.contains("Shot so far: {worked} 0/8\n")
+    }
+  })
+}
+
 test "missing files are named" with scenarios {
   with_shoot(() => {
     expect run_command("film --date 2027-01-06")
