@@ -16,9 +16,6 @@
   So it is if the editor returns at once, as `code` does without `--wait`. It could ask first.
 - **Should a second run replace an edited email?** `--out` replaces its file, even one with an earlier
   edit. It could refuse unless told to.
-- **Should a missing day be noticed?** A day whose file is gone, or is a cloud drive's hidden
-  placeholder, looks like a day off, and its pages drop out of the totals. Noticing that would take
-  a list of shooting days, or a record of earlier reports.
 - **Should an edit in another encoding be converted?** It's refused and printed, without its accents,
   since the editor library doesn't return the bytes. A pasted U+FFFD is refused in the same way.
 
@@ -34,6 +31,8 @@
    was abandoned.
 7. Each of the day's scenes is listed once, and the credit on their lines adds up to the day's total.
 8. No row with "total" in its scene is ever counted as a scene.
+9. No report is made that leaves out a day whose iCloud placeholder is in notes/, unless `--date`
+   asks for an earlier day.
 
 ## Other rules
 - With no `--date`, the report is for the latest day that has notes, whatever the clock says.
@@ -41,6 +40,8 @@
   which nothing was shot.
 - A file in notes/ that isn't named like 2027-01-04.csv is refused, apart from hidden files and
   those that begin with `~$` or end with `~`.
+- An iCloud placeholder is named exactly like .2027-01-04.csv.icloud. It's ignored beside that day's
+  file, as other hidden files are. If several days need downloading, the message gives the earliest.
 - A mistake in the notes of that day or an earlier one stops the report. Later days aren't read.
 - Several notes on one scene in a day are listed as one. Their pages add up, and the scene is
   complete if any of them says so. A later day's "no" doesn't reopen it.

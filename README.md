@@ -41,6 +41,10 @@ since the totals are worked out from them each time. To correct a day, change it
     1,2 3/8,yes
     2,3/8,no,Rain after lunch
 
+If iCloud has taken a day's file off the disk, and left `.2027-01-04.csv.icloud` in its place, the
+command stops and tells you to download it, unless `--date` asks for an earlier day. A day whose
+file was simply deleted looks like a day off, and its pages drop out of the totals.
+
 Either sheet may have a `pages` column (`2 3/8`, `3/8` or `2`) or an `eighths` column (`19`). Use
 eighths if your spreadsheet turns 3/8 into a date.
 
@@ -56,8 +60,9 @@ These hold whenever a report is made. That good files do get a report is only te
 
 **The days.** The report has one day for each file in notes/ that's named for a date up to its own,
 in order of date, and no others. Its date is the one in `--date`, or else the latest. If one of
-those files can't be read, there's no report. The proof starts from the folder's listing and from
-what the sheet reader makes of each file. The script is what it makes of the breakdown.
+those files can't be read, there's no report. No day that has an iCloud placeholder is left out,
+unless `--date` asks for an earlier day. The proof starts from the folder's listing and from what
+the sheet reader makes of each file. The script is what it makes of the breakdown.
 
 **The scenes.** No scene in the script or in a day has "total" in its number, in any case. That rule
 is checked on every row that's read. The refusal's message and its line are only tested.

@@ -64,7 +64,12 @@ pub fn read_report(shoot: Path, title: Str, wanted: time.Date?) -> Report {
   script = read_script(shoot)
 
   notes = notes_folder(shoot)
-  dates = shoot_dates(notes, io.list_names(notes))
+  names = io.list_names(notes)
+  dates = shoot_dates(notes, names)
+  if first_day_in_icloud(names, dates) is some(absent) and absent <= (wanted else absent) {
+    fail bad_file(notes, "download the notes for {absent}, which iCloud has taken off this disk")
+  }
+
   date = wanted else dates.last() else fail bad_file(notes, "there are no notes yet")
   today = dates.find(date) else fail bad_file(notes, "there are no notes for {date}")
 
@@ -150,6 +155,25 @@ fn date_in_name(name: Str) -> time.Date? {
   claim every date: time.Date { (result == date) == (name == "{date}.csv") }
 
   time.Date.parse(try name.strip_suffix(".csv"))
+}
+
+// Returns the earliest day that has iCloud's placeholder and isn't among the dates on the disk.
+fn first_day_in_icloud(names: [Text], dates: [time.Date]) -> time.Date? {
+  claim if result is some(first) { has_placeholder(names, first) and not dates.has(first) }
+  claim every date: time.Date {
+    if has_placeholder(names, date) and not dates.has(date) {
+      result is some(first) and first <= date
+    }
+  }
+
+  on_disk = Set.of(dates)
+  names.filter_map(name => date_in_placeholder(name)).filter(date => not on_disk.has(date)).min()
+}
+
+fn date_in_placeholder(name: Str) -> time.Date? {
+  claim every date: time.Date { (result == date) == (name == ".{date}.csv.icloud") }
+
+  date_in_name(try (try name.strip_prefix(".")).strip_suffix(".icloud"))
 }
 
 // Hidden files, and the locks and backups that spreadsheets and editors leave beside a file.
