@@ -457,11 +457,16 @@ fn expect_edit_kept(typed: [u8], subject: Str, body: Str) {
   expect message.is_ascii() and message.split_text("\r\n").all(line => line.size <= 998)
 }
 
-test "the editor is shown the report, and leaving it alone changes nothing" with scenarios {
+const unchanged_warning = "dpr: the draft is unchanged. An editor with its own window has to be "
+  + "told to wait, as with EDITOR='code --wait'\n"
+
+test "the editor is shown the report, and leaving it alone approves it with a warning"
+    with scenarios {
   with_shoot(() => {
     subject = "Home: daily progress report, day 1 (2027-01-04)"
     body = run_command("film --date 2027-01-04 --preview").stdout
-    expect run_command("film --date 2027-01-04 --edit --out day.eml") == CommandResult {}
+    expect run_command("film --date 2027-01-04 --edit --out day.eml")
+      == CommandResult { stderr: unchanged_warning }
     expect read_file("shown") == "Subject: {subject}\n\n{body}"
 
     message = read_file("day.eml") else ""
@@ -568,7 +573,7 @@ test "a replacement character that was in the report doesn't stop an edit" with 
     expect report.contains("CAF\u{fffd}")
 
     body = report.replace("CAF\u{fffd}", "CAF?")
-    expect run_command("film --edit --out day.eml") == CommandResult {}
+    expect run_command("film --edit --out day.eml") == CommandResult { stderr: unchanged_warning }
     expect text_of(read_file("day.eml") else "") == body
 
     amended = body + "We wrapped.\n"

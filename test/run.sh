@@ -37,6 +37,12 @@ mkdir drafts
 export TMPDIR="$PWD/drafts"
 unset VISUAL EDITOR
 
+# An editor that returns at once approves the draft, but not in silence.
+expect_exit 0 env EDITOR=true "$PROGRAM" film --edit --out day.eml
+expect_text day.eml 'Shot so far: 2 3/8'
+expect_text err 'the draft is unchanged'
+expect_text err 'has to be told to wait'
+
 cat > amend <<'END'
 #!/bin/sh
 set -e
@@ -49,6 +55,7 @@ expect_exit 0 env EDITOR=./amend "$PROGRAM" film --edit --out day.eml
 expect_text day.eml 'Subject: Good news'
 expect_text day.eml 'Shot so far: 2 3/8'
 expect_text day.eml 'We wrapped early.'
+[ ! -s err ]
 [ -z "$(ls -A drafts)" ]
 
 # With --preview, the file is the text that the editor saved, byte for byte.
