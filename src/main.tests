@@ -475,6 +475,45 @@ test "the editor is shown the report, and leaving it alone approves it with a wa
   })
 }
 
+// What an editor may do to a file that nobody has typed in.
+data Resave { has_mark: Bool, line_ending: LineEnding }
+
+table LineEnding | text: Str {
+  lf             | "\n"
+  crlf           | "\r\n"
+  cr             | "\r"
+}
+
+fn Resave.apply(self, text: Str) -> Text {
+  (if @has_mark { "\u{feff}" } else { "" }) + text.replace("\n", @line_ending.text)
+}
+
+test "there's a warning just when the subject and the text come back as they were shown" (
+  resave: Resave,
+  position: u16,
+) with scenarios {
+  title = each("Home", "Caf\u{fffd}  é")
+  command = "film --edit --out edited " + each("", "--preview")
+  with_shoot(() => {
+    write_file("film/production.txt", production_txt.replace("Home", title))
+    warned = CommandResult { stderr: unchanged_warning }
+    expect run_command(command) == warned
+    shown = read_file("shown") else panic("the editor wasn't started")
+
+    write_file("typed", resave.apply(shown))
+    expect run_command(command) == warned
+
+    var one_more_letter = copy shown
+    one_more_letter.insert(shown.first_bytes(Int(position) % (shown.size + 1)).size, "x")
+    new_subject = shown.replace("Subject: ", "Subject: Late: ")
+    no_subject = shown.cut_text("\n\n").1 else panic("the report follows an empty line")
+    for typed in [one_more_letter, new_subject, copy no_subject, shown + "\n"] {
+      write_file("typed", resave.apply(typed))
+      expect run_command(command) == CommandResult {}
+    }
+  })
+}
+
 test "the email and the preview have all the text that the editor saved" with scenarios {
   body = each(
     "Zoë wrapped the CAFÉ — 撮影終了 🎬\n",
