@@ -12,8 +12,6 @@
   So it writes a whole message, for a mail program to send, and never uses the network.
 - **How are whole pages and nothing shown?** The spec says "whole pages and eighths" of every count,
   so they are "2 0/8" and "0/8", and not "2" and "0".
-- **Is closing the editor without a change an approval?** It's taken as one, so the email is written.
-  So it is if the editor returns at once, as `code` does without `--wait`. It could ask first.
 - **Should a second run replace an edited email?** `--out` replaces its file, even one with an earlier
   edit. It could refuse unless told to.
 - **Should an edit in another encoding be converted?** It's refused and printed, without its accents,
@@ -57,6 +55,8 @@
 - The counts of completed scenes leave out added scenes.
 - `--out` may be a pipe. It's refused for one of the inputs or a place in notes/, even through a link.
 - `--edit` needs an `--out` that isn't standard output, where the editor draws.
+- A draft counts as unchanged, and gets the warning, if only its line endings, a byte-order mark, the
+  subject's spacing or the empty line after it differ. Removing the subject is an edit.
 - If the draft's `Subject:` line is removed or blank, the usual one is used.
 - If the editor fails after saving, the message says where the changes are. If the email can't be
   saved after an edit, the draft is printed on standard error.

@@ -15,7 +15,9 @@ Without `-i`, sendmail ends the message at a line that has only a dot.
 
 `--edit` opens the subject and the text in the editor that VISUAL or EDITOR names. To give up,
 delete the text, or quit with an error, as with vim's `:cq`. Save it as UTF-8. An editor with
-a window of its own has to wait until you close it, as with `EDITOR='code --wait'`.
+a window of its own has to wait until you close it, as with `EDITOR='code --wait'`. Closing the
+editor without a change approves the draft, and the email is written. An editor that doesn't wait
+looks just the same, so the command then warns on standard error that the draft is unchanged.
 
 It exits with 1 if the edit was given up or failed, 2 for a mistake in the files or the options, and
 3 if the email couldn't be saved. If it prints to a pipe that's been closed, it exits with 141.
@@ -93,6 +95,8 @@ is checked on every row that's read. The refusal's message and its line are only
 - That happens at most once, to the place that you asked for, and only if the check for an input
   has passed that place. With `--edit`, it doesn't happen unless the editor ended well and left some
   text.
+- If the editor ends well and leaves its file as it was, nothing is written without the warning. The
+  warning is never given without `--edit`.
 - The email is from the sender and to all of the producers that were read from production.txt.
 
 ## What's only tested
@@ -102,6 +106,7 @@ is checked on every row that's read. The refusal's message and its line are only
   remarks, a scene's status and credit so far, and the lines of added scenes and pickups. Whole
   reports are compared with a simple model on generated shoots.
 - Starting the editor, tidying what it saved, and that a save in Latin-1 or UTF-16 is noticed.
+- The words of the warnings, and telling a real edit from a draft that was only saved again.
 - That the email decodes to the draft, and reaches its file whole. A separate mail reader decodes
   edited emails, with accents, very long lines, lone dots and generated text, and all of the subject
   and text is compared with what the editor saved.

@@ -55,6 +55,14 @@ fn warn_of_added_scenes(report: Report) {
   }
 }
 
+// An editor that returns at once looks just like an approval, and what's typed in it would be lost.
+fn warn_of_unchanged_draft() {
+  io.print_error(
+    "dpr: the draft is unchanged. An editor with its own window has to be told to wait, "
+      + "as with EDITOR='code --wait'"
+  )
+}
+
 fn explain(abandoned: review.Abandoned) -> Text {
   match abandoned {
     :no_editor => "neither VISUAL nor EDITOR names an editor"
@@ -86,7 +94,11 @@ spec fn is_generated(draft: Draft) -> Bool {
 }
 
 spec fn is_final(draft: Draft, options: Options) -> Bool {
-  if options.review { last review.in_editor returned draft } else { is_generated(draft) }
+  if options.review {
+    last review.in_editor returned reviewed and draft == reviewed.draft
+  } else {
+    is_generated(draft)
+  }
 }
 
 fn run(options: Options) {
@@ -100,6 +112,10 @@ fn run(options: Options) {
 
   // With --edit, nothing is written unless the review was finished.
   claim before write_output(_, _) { not options.review or review.in_editor returned _ }
+
+  // The user is warned just when the review changed nothing.
+  claim (warn_of_unchanged_draft called)
+    == (options.review and last review.in_editor returned reviewed and reviewed.is_unchanged)
 
   // The report goes to the editor, and what comes back goes into the email.
   claim before review.in_editor(shown) { is_generated(shown) }
@@ -117,7 +133,7 @@ fn run(options: Options) {
     if not options.preview {
       last email.write returned text
     } else if options.review {
-      last review.in_editor returned edited and text == edited.body
+      last review.in_editor returned reviewed and text == reviewed.draft.body
     } else {
       last Report.body returned text
     }
@@ -143,13 +159,16 @@ fn run(options: Options) {
 
   var draft = Draft { subject: report.subject(), body: report.body() }
   if options.review {
-    draft = review.in_editor(draft) catch e {
+    reviewed = review.in_editor(draft) catch e {
       if e is review.Abandoned(:not_utf8(text)) { print_lost_draft(text) }
       fail Failure.abandoned(match e {
         review.Abandoned(why) => explain(why)
         io.Error(unsaved) => "the draft couldn't be edited ({unsaved.unquoted()})"
       })
     }
+
+    if reviewed.is_unchanged { warn_of_unchanged_draft() }
+    draft = reviewed.draft
   }
 
   output = if options.preview { draft.body } else { email.write(production, draft) }

@@ -11,12 +11,20 @@ pub type Abandoned =
   | emptied
   | not_utf8(text: Text)
 
-pub fn in_editor(draft: Draft) -> Draft {
+pub data Reviewed { draft: Draft, is_unchanged: Bool }
+
+pub fn in_editor(draft: Draft) -> Reviewed {
   claim before user.any_editor(text, _, _) { text == to_text(draft).replace("\u{fffd}", "?") }
 
   // A draft only comes back if the editor ended well, and it's made from what was saved.
   claim if succeeds {
-    last user.any_editor returned :saved(text) and from_text(text, draft.subject) == result
+    last user.any_editor returned :saved(text) and from_text(text, draft.subject) == result.draft
+  }
+
+  // A file that the editor left alone never passes for an edit.
+  claim if succeeds {
+    last user.any_editor(given, _, _) returned :saved(text)
+      and (text != given or result.is_unchanged)
   }
 
   // std/user puts U+FFFD for each byte that it can't read, so such text may not be what was typed.
@@ -39,7 +47,10 @@ pub fn in_editor(draft: Draft) -> Draft {
   shown = to_text(draft).replace("\u{fffd}", "?")
   match user.any_editor(shown, io.temp_folder(), ".txt") {
     :saved(text) if is_garbled(text) => fail Abandoned.not_utf8(text.replace("\u{0}", ""))
-    :saved(text) => from_text(text, draft.subject) else fail Abandoned.emptied
+    :saved(text) => Reviewed {
+      draft: from_text(text, draft.subject) else fail Abandoned.emptied,
+      is_unchanged: reads_the_same(text, shown),
+    }
     :no_editor => fail Abandoned.no_editor
     :failed(_) => fail Abandoned.editor_failed
     :draft_left(file, _) => fail Abandoned.left_in("{file.display()}")
@@ -55,6 +66,9 @@ pub fn to_text(draft: Draft) -> Text {
 
 // UTF-16 can pass for UTF-8, but with a NUL beside each plain letter.
 fn is_garbled(saved: Str) -> Bool { saved.contains("\u{fffd}") or saved.contains("\u{0}") }
+
+// With no usual subject to fall back on, removing the subject counts as a change.
+fn reads_the_same(saved: Str, shown: Str) -> Bool { from_text(saved, "") == from_text(shown, "") }
 
 spec fn has_subject_line(text: Str) -> Bool {
   text.size >= 8 and text.bytes[..8].equals_no_case_ascii("subject:")
