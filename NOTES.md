@@ -1,21 +1,7 @@
 # Notes
 
 ## Open questions
-- **Does marking a scene complete earn the rest of its pages?** The spec credits "the pages shot",
-  so it doesn't. A scene that's completed 3/8 short leaves those 3/8 in the pages remaining, and the
-  report says so. Many productions would credit the whole scene. For that, note the pages in full.
-- **What are added scenes and pickups?** A note names only a scene, pages and whether it's complete,
-  so both are worked out. A pickup is a scene that was completed on an earlier day. An added scene
-  is any other scene that the breakdown doesn't have. It has no length, so it earns no credit and
-  leaves the script's total alone until someone puts it in the breakdown.
-- **Should the command send the email?** The spec says that it writes it, and names no mail server.
-  So it writes a whole message, for a mail program to send, and never uses the network.
-- **How are whole pages and nothing shown?** The spec says "whole pages and eighths" of every count,
-  so they are "2 0/8" and "0/8", and not "2" and "0".
-- **Should a second run replace an edited email?** `--out` replaces its file, even one with an earlier
-  edit. It could refuse unless told to.
-- **Should an edit in another encoding be converted?** It's refused and printed, without its accents,
-  since the editor library doesn't return the bytes. A pasted U+FFFD is refused in the same way.
+None.
 
 ## Rules that must always hold
 1. No scene is credited with more than its length, or with more than was shot of it.
@@ -33,6 +19,13 @@
    asks for an earlier day.
 
 ## Other rules
+- Completing a scene credits only the pages noted as shot. A scene that's completed 3/8 short leaves
+  those 3/8 in the pages remaining, and the report says so.
+- Added scenes and pickups are worked out from the notes, and earn nothing. A pickup was completed
+  on an earlier day. An added scene is any other that the breakdown doesn't have, and it leaves the
+  script's total alone.
+- The email is written and never sent.
+- Whole pages read "2 0/8", and nothing reads "0/8".
 - With no `--date`, the report is for the latest day that has notes, whatever the clock says.
 - A day's number counts the files in notes/ up to its date. A file with only headings is a day on
   which nothing was shot.
@@ -53,6 +46,7 @@
 - A quoted cell may have several lines, but is refused if it looks like rows between two stray
   quotes: split at the separator, it has a page count, and in the notes also a yes or no.
 - The counts of completed scenes leave out added scenes.
+- `--out` replaces its file, even one that has an earlier edit.
 - `--out` may be a pipe. It's refused for one of the inputs or a place in notes/, even through a link.
 - `--edit` needs an `--out` that isn't standard output, where the editor draws.
 - A draft counts as unchanged, and gets the warning, if only its line endings, a byte-order mark, the
@@ -60,8 +54,9 @@
 - If the draft's `Subject:` line is removed or blank, the usual one is used.
 - If the editor fails after saving, the message says where the changes are. If the email can't be
   saved after an edit, the draft is printed on standard error.
-- An edit that isn't saved as UTF-8 is refused, and printed on standard error. The sign of one is
-  a NUL or a replacement character (U+FFFD), so the editor is shown "?" for any U+FFFD in the report.
+- An edit that isn't saved as UTF-8 is refused, and printed on standard error without its accents.
+  The sign of one is a NUL or a replacement character (U+FFFD), even a pasted one, so the editor is
+  shown "?" for any U+FFFD in the report.
 - In an edit and in production.txt, CR LF and CR end a line as LF does.
 - An edited subject is tidied as a sheet's cells are: runs of spaces become one, and control
   characters become U+FFFD.
