@@ -53,6 +53,11 @@ eighths if your spreadsheet turns 3/8 into a date.
 Leave sums out of both sheets. A row whose scene has "total" in it, in any case, is refused as a
 mistake, but a sum under another name, such as "All", is still read as a scene.
 
+Two stray quotes, such as ditto marks, make one cell of the rows between them, so a cell of several
+lines is refused if it looks like rows. That check has limits. It refuses some honest cells, such as
+a list of cast numbers in the breakdown, which you can put on one line. And it can miss a swallowed
+row that has a mistake of its own.
+
 A *pickup* is a scene that was completed on an earlier day, and an *added scene* is one that isn't
 in the breakdown. Neither earns credit. Marking a scene complete doesn't credit pages that weren't
 noted as shot.
