@@ -46,7 +46,7 @@ spec fn belongs_in(report: Report, section: Section, number: Str) -> Bool {
 }
 
 // Each of the day's scenes is listed exactly once, and no other scene is listed.
-pub proof fn each_scene_is_listed_once(report: Report, number: SceneNumber) {
+pub proof fn each_scene_is_listed_once(report: Report, number: Text) {
   claim report.scenes_in(:scenes).count_of(number)
       + report.scenes_in(:added).count_of(number)
       + report.scenes_in(:pickups).count_of(number)
@@ -82,7 +82,7 @@ pub proof fn lines_add_up_to_today(report: Report) {
 
 // Returns today's scenes that belong in this section, in the order of the notes.
 pub fn Report.scenes_in(self, section: Section) -> List<SceneNumber> {
-  claim every number: SceneNumber {
+  claim every number: Text {
     result.count_of(number) == if belongs_in(self, section, number) { 1 } else { 0 }
   }
 
@@ -157,7 +157,7 @@ fn Report.listing(self, section: Section) -> Text {
   text
 }
 
-fn Report.entry(self, section: Section, number: SceneNumber) -> Text {
+fn Report.entry(self, section: Section, number: Str) -> Text {
   // It names the scene, and its next line is about today's note on that scene.
   spec line = @progress(section, number, @today().notes[number])
   claim result.starts_with("Scene {number}")
@@ -174,7 +174,7 @@ fn Report.scene_heading(self, number: Str) -> Text {
   if description.is_empty() { "Scene {number}" } else { "Scene {number}: {description}" }
 }
 
-fn Report.progress(self, section: Section, number: SceneNumber, note: Note) -> Text {
+fn Report.progress(self, section: Section, number: Str, note: Note) -> Text {
   // The credit that's printed is the one that adds up to the day's total.
   claim every earned: Eighths {
     if section == :scenes and earned == line_credit(self, number) {

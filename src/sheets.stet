@@ -124,8 +124,12 @@ fn Row.cell(self, heading: Str) -> Str { @cells.get(heading) else "" }
 
 fn Row.scene_number(self) -> SceneNumber {
   if @cell("scene").is_empty() { fail @mistake("the scene is missing") }
-  SceneNumber.of(unicode.upper(@cell("scene")))
-    else fail @mistake("remove this row of totals, or it would be counted as a scene")
+  number = unicode.upper(@cell("scene"))
+  if shoot.names_a_total(number) {
+    fail @mistake("remove this row of totals, or it would be counted as a scene")
+  }
+
+  number
 }
 
 fn Row.page_count(self) -> Eighths {

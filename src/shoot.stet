@@ -1,19 +1,24 @@
 // The facts that a report is worked out from: the script breakdown, and each day's scene notes.
 import ./pages { Eighths }
 
-// A scene's name in the script, such as "12A". A sheet's row of totals is never a scene.
-pub type SceneNumber = Text where not it.lower_ascii().contains("total")
+// A scene's name in the script, such as "12A".
+pub type SceneNumber = Text
+
+// A sheet's row of totals is never a scene. A `where` on SceneNumber would slow every lookup.
+pub fn names_a_total(number: Str) -> Bool { number.lower_ascii().contains("total") }
 
 pub data Scene { length: Eighths, description: Text = "" }
 
 pub type Script { pub readonly scenes: Map<SceneNumber, Scene>, pub readonly length: Eighths }
   claim @length == @scenes.values().sum(scene => scene.length)
+  claim every number, _ in @scenes { not names_a_total(number) }
 
 // What was shot of one scene.
 pub data Note { shot: Eighths, is_complete: Bool, remarks: List<Text> = [] }
 
 // One note for each scene that was worked on, in the order that they were first noted.
 pub type Day { pub readonly notes: Map<SceneNumber, Note> }
+  claim every number, _ in @notes { not names_a_total(number) }
 
 pub table Problem | message: Str {
   repeated_scene  | "this scene is already in the breakdown"
@@ -22,7 +27,8 @@ pub table Problem | message: Str {
 
 pub fn Script.new() -> Script { Script { scenes: Map(), length: 0 } }
 
-pub fn Script.add(edit self, number: SceneNumber, take scene: Scene) {
+pub fn Script.add(edit self, number: Str, take scene: Scene) {
+  proved require not names_a_total(number)
   claim fails == ((old @scenes).has(number) or old @length + scene.length > Int.max_value())
   claim if succeeds { @scenes.get(number) == scene }
   claim every other: Text {
@@ -38,7 +44,8 @@ pub fn Day.new() -> Day { Day { notes: Map() } }
 
 // A scene may be noted several times in a day, as when the unit goes back to it after lunch. Its
 // pages then add up, and it's complete if any of the notes says so.
-pub fn Day.add(edit self, number: SceneNumber, note: Note) {
+pub fn Day.add(edit self, number: Str, note: Note) {
+  proved require not names_a_total(number)
   claim fails == ((old self).shot(number) + note.shot > Int.max_value())
   claim if succeeds {
     @shot(number) == (old self).shot(number) + note.shot
