@@ -25,7 +25,7 @@ None.
   on an earlier day. An added scene is any other that the breakdown doesn't have, and it leaves the
   script's total alone.
 - The email is written and never sent.
-- Whole pages read "2 0/8", and nothing reads "0/8".
+- A count of whole pages reads "2 0/8", and a count of zero reads "0/8".
 - With no `--date`, the report is for the latest day that has notes, whatever the clock says.
 - A day's number counts the files in notes/ up to its date. A file with only headings is a day on
   which nothing was shot.
@@ -49,8 +49,8 @@ None.
 - `--out` replaces its file, even one that has an earlier edit.
 - `--out` may be a pipe. It's refused for one of the inputs or a place in notes/, even through a link.
 - `--edit` needs an `--out` that isn't standard output, where the editor draws.
-- A draft counts as unchanged, and gets the warning, if only its line endings, a byte-order mark, the
-  subject's spacing or the empty line after it differ. Removing the subject is an edit.
+- A draft counts as unchanged, and gets the warning, if only its line endings, a byte-order mark,
+  the subject's spacing or the empty line after it differ. Removing the subject is an edit.
 - If the draft's `Subject:` line is removed or blank, the usual one is used.
 - If the editor fails after saving, the message says where the changes are. If the email can't be
   saved after an edit, the draft is printed on standard error.

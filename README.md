@@ -71,8 +71,8 @@ those files can't be read, there's no report. No day that has an iCloud placehol
 unless `--date` asks for an earlier day. The proof starts from the folder's listing and from what
 the sheet reader makes of each file. The script is what it makes of the breakdown.
 
-**The scenes.** No scene in the script or in a day has "total" in its number, in any case. That rule
-is checked on every row that's read. The refusal's message and its line are only tested.
+**The scenes.** Neither the script nor any day has a scene that the check for "total" would refuse.
+That the check finds the word in any case, and that its row stops the report, is only tested.
 
 **The credit,** for any breakdown and any days of notes:
 - A scene is credited with exactly what was shot of it through the day it was first completed, up to
@@ -111,7 +111,8 @@ is checked on every row that's read. The refusal's message and its line are only
   remarks, a scene's status and credit so far, and the lines of added scenes and pickups. Whole
   reports are compared with a simple model on generated shoots.
 - Starting the editor, tidying what it saved, and that a save in Latin-1 or UTF-16 is noticed.
-- The words of the warnings, and telling a real edit from a draft that was only saved again.
+- Printing the warnings and the messages, such as the one that says which day to download.
+- Telling a real edit from a draft that was only saved again.
 - That the email decodes to the draft, and reaches its file whole. A separate mail reader decodes
   edited emails, with accents, very long lines, lone dots and generated text, and all of the subject
   and text is compared with what the editor saved.
