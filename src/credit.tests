@@ -1,10 +1,17 @@
-import ./shoot { Note, Scene }
+import ./shoot { Scene }
 
 // Makes a day from notes of the form (scene, eighths shot, whether it was completed).
 fn day_of(notes: [(Str, Eighths, Bool)]) -> Day {
   var day = Day.new()
   for (number, shot, is_complete) in notes { day.add(number, Note { shot, is_complete }) }
   day
+}
+
+// The credit of a scene of this length, after these days.
+fn credited(number: Str, length: Eighths, days: [Day]) -> Eighths {
+  var script = Script.new()
+  script.add(number, Scene { length })
+  replay(script, days).credit(number)
 }
 
 test "credit builds up over the days, as far as the scene's length" {
@@ -33,6 +40,6 @@ test "the totals leave out pickups, added scenes and pages beyond a scene's leng
 
   first = day_of([("1", 16, true), ("2", 3, false)])
   second = day_of([("1", 3, true), ("2", 3, true), ("2A", 5, true)])
-  expect totals(script, [first, second])
+  expect replay(script, [first]).totals(second)
     == Totals { before_today: 19, today: 1, so_far: 20, remaining: 11, left_in_completed: 3 }
 }

@@ -2,6 +2,7 @@
 import file_details
 import io
 import time
+import ./credit
 import ./input { Mistake }
 import ./production { Production }
 import ./report { Report }
@@ -33,7 +34,10 @@ pub fn read_report(shoot: Path, title: Str, wanted: time.Date?) -> Report {
       and last read_days(folder, dates) returned days
       and listed == notes_folder(shoot)
       and folder == listed
-      and identical(result.days, days)
+      and last credit.replay(_, earlier) returned ledger
+      and identical(earlier + [result.today], days)
+      and identical(result.ledger, ledger)
+      and result.day_number == dates.size
       and is_ascending(dates)
       and dates.last() == result.date
       and every date: time.Date {
@@ -52,7 +56,7 @@ pub fn read_report(shoot: Path, title: Str, wanted: time.Date?) -> Report {
 
   // Its script is what the sheet reader makes of the breakdown.
   claim if succeeds {
-    last read_script(shoot) returned script and identical(result.script, script)
+    last read_script(shoot) returned script and identical(result.ledger.script, script)
   }
 
   claim if succeeds and wanted is some(date) { result.date == date }
@@ -73,7 +77,9 @@ pub fn read_report(shoot: Path, title: Str, wanted: time.Date?) -> Report {
   date = wanted else dates.last() else fail bad_file(notes, "there are no notes yet")
   today = dates.find(date) else fail bad_file(notes, "there are no notes for {date}")
 
-  Report { title, date, script, days: read_days(notes, dates[..today + 1]) }
+  days = read_days(notes, dates[..today + 1])
+  ledger = credit.replay(script, days[..today])
+  Report { title, date, day_number: today + 1, ledger, today: days[today] }
 }
 
 fn read_script(shoot: Path) -> Script {

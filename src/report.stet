@@ -1,13 +1,12 @@
 // The words of the report. It has no columns, since mail is mostly read in a proportional font.
 import time
 import zone
-import ./credit
+import ./credit { Ledger }
 import ./pages { Eighths }
-import ./shoot { Day, Note, SceneNumber, Script }
+import ./shoot { Day, Note, SceneNumber }
 
-// `days` has every day of the shoot so far, in order. The last is the one that's reported on.
-pub data Report { title: Text, date: time.Date, script: Script, days: List<Day> }
-  where days.size > 0
+// `ledger` is as it stood on the morning of `date`, and `today` has that day's notes.
+pub data Report { title: Text, date: time.Date, day_number: Size, ledger: Ledger, today: Day }
 
 pub table Section | heading: Str {
   scenes          | "TODAY'S SCENES"
@@ -16,7 +15,7 @@ pub table Section | heading: Str {
 }
 
 pub fn Report.subject(self) -> Text {
-  "{@title}: daily progress report, day {@days.size} ({@date})"
+  "{@title}: daily progress report, day {@day_number} ({@date})"
 }
 
 pub fn Report.body(self) -> Text {
@@ -27,7 +26,7 @@ pub fn Report.body(self) -> Text {
 
   date = zone.format("%A %-d %B %Y", @date.start_of_day())
   var parts: List<Text> = [
-    "{@title}\nDaily progress report\nDay {@days.size}, {date}\n",
+    "{@title}\nDaily progress report\nDay {@day_number}, {date}\n",
     @page_totals(),
     @scene_totals(),
   ]
@@ -36,11 +35,10 @@ pub fn Report.body(self) -> Text {
 }
 
 spec fn belongs_in(report: Report, section: Section, number: Str) -> Bool {
-  today = report.days.size - 1
-  was_completed = any day in report.days[..today] { day.completes(number) }
-  report.days[today].notes.has(number) and match section {
-    :scenes => not was_completed and report.script.scenes.has(number)
-    :added => not was_completed and not report.script.scenes.has(number)
+  was_completed = report.ledger.is_completed(number)
+  report.today.notes.has(number) and match section {
+    :scenes => not was_completed and report.ledger.script.scenes.has(number)
+    :added => not was_completed and not report.ledger.script.scenes.has(number)
     :pickups => was_completed
   }
 }
@@ -50,25 +48,24 @@ pub proof fn each_scene_is_listed_once(report: Report, number: Text) {
   claim report.scenes_in(:scenes).count_of(number)
       + report.scenes_in(:added).count_of(number)
       + report.scenes_in(:pickups).count_of(number)
-    == if report.today().notes.has(number) { 1 } else { 0 }
+    == if report.today.notes.has(number) { 1 } else { 0 }
 }
 
-// The credit on a scene's line. A scene that isn't in the breakdown has none.
+// The credit on a scene's line. A scene that isn't in the script has none.
 spec fn line_credit(report: Report, number: Str) -> Int {
-  scene = report.script.scenes.get(number) else return 0
-  credit.earned_today(number, scene.length, report.days)
+  credit.earned_today(report.ledger, report.today, number)
 }
 
 // The lines of today's scenes add up to the day's total, so no credit goes unlisted.
 pub proof fn lines_add_up_to_today(report: Report) {
   claim report.scenes_in(:scenes).sum(number => line_credit(report, number))
-    == credit.totals(report.script, report.days).today
+    == report.ledger.totals(report.today).today
 
   spec listed = report.scenes_in(:scenes)
-  spec entries = report.script.scenes.entry_list()
+  spec entries = report.ledger.script.scenes.entry_list()
   prove every entry in entries {
     listed.count_of(entry.key) * line_credit(report, entry.key)
-      == credit.earned_today(entry.key, entry.value.length, report.days)
+      == credit.earned_today(report.ledger, report.today, entry.key)
   }
 
   sum_by_rows_or_columns(
@@ -76,7 +73,7 @@ pub proof fn lines_add_up_to_today(report: Report) {
     entries,
     (number, entry) => if number == entry.key { line_credit(report, number) } else { 0 },
     number => line_credit(report, number),
-    entry => credit.earned_today(entry.key, entry.value.length, report.days),
+    entry => credit.earned_today(report.ledger, report.today, entry.key),
   )
 }
 
@@ -86,20 +83,16 @@ pub fn Report.scenes_in(self, section: Section) -> List<SceneNumber> {
     result.count_of(number) == if belongs_in(self, section, number) { 1 } else { 0 }
   }
 
-  @today().notes.keys().filter(number => @section_of(number) == section)
+  @today.notes.keys().filter(number => @section_of(number) == section)
 }
 
-fn Report.today(self) -> read Day { @days[@days.size - 1] }
-
-fn Report.earlier_days(self) -> [Day] { @days[..@days.size - 1] }
-
 fn Report.section_of(self, number: Str) -> Section {
-  if credit.is_completed(number, @earlier_days()) { return :pickups }
-  if @script.scenes.has(number) { :scenes } else { :added }
+  if @ledger.is_completed(number) { return :pickups }
+  if @ledger.script.scenes.has(number) { :scenes } else { :added }
 }
 
 fn Report.page_totals(self) -> Text {
-  spec figures = credit.totals(@script, @days)
+  spec figures = @ledger.totals(@today)
 
   // Each total is printed beside its own label.
   claim result.starts_with(
@@ -111,14 +104,14 @@ fn Report.page_totals(self) -> Text {
     result.ends_with(" {pages.show(figures.left_in_completed)} not shot in completed scenes.\n")
   }
 
-  totals = credit.totals(@script, @days)
+  totals = @ledger.totals(@today)
   var text = """
     PAGES
     Today: {pages.show(totals.today)}
     Before today: {pages.show(totals.before_today)}
     Shot so far: {pages.show(totals.so_far)}
     Remaining: {pages.show(totals.remaining)}
-    Script total: {pages.show(@script.length)}
+    Script total: {pages.show(@ledger.script.length)}
 
     """
   if totals.left_in_completed > 0 {
@@ -130,12 +123,12 @@ fn Report.page_totals(self) -> Text {
 }
 
 fn Report.scene_totals(self) -> Text {
-  so_far = @script.scenes.count((number, _) => credit.is_completed(number, @days))
-  today = @scenes_in(:scenes).count(number => @today().completes(number))
+  so_far = @ledger.script.scenes.count((number, _) => @ledger.is_completed_after(number, @today))
+  today = @scenes_in(:scenes).count(number => @today.completes(number))
   """
     SCENES
     Completed today: {today}
-    Completed so far: {so_far} of {@script.scenes.size}
+    Completed so far: {so_far} of {@ledger.script.scenes.size}
 
     """
 }
@@ -159,18 +152,18 @@ fn Report.listing(self, section: Section) -> Text {
 
 fn Report.entry(self, section: Section, number: Str) -> Text {
   // It names the scene, and its next line is about today's note on that scene.
-  spec line = @progress(section, number, @today().notes[number])
+  spec line = @progress(section, number, @today.notes[number])
   claim result.starts_with("Scene {number}")
   claim result.starts_with("{@scene_heading(number)}\n  {line}\n")
 
-  note = @today().notes[number]
+  note = @today.notes[number]
   var text = "{@scene_heading(number)}\n  {@progress(section, number, note)}\n"
   for remark in note.remarks { text.add("  {remark}\n") }
   text
 }
 
 fn Report.scene_heading(self, number: Str) -> Text {
-  description = @script.scenes.get(number)?.description else ""
+  description = @ledger.script.scenes.get(number)?.description else ""
   if description.is_empty() { "Scene {number}" } else { "Scene {number}: {description}" }
 }
 
@@ -186,9 +179,9 @@ fn Report.progress(self, section: Section, number: Str, note: Note) -> Text {
   status = if note.is_complete { "Complete" } else { "Not complete" }
   match section {
     :scenes => {
-      length = @script.scenes[number].length
-      so_far = credit.credited(number, length, @days)
-      today = credit.credited_today(number, length, @days)
+      length = @ledger.script.scenes[number].length
+      today = @ledger.earns(number, @today.shot(number))
+      so_far = @ledger.credit(number) + today
       share = "{pages.show(so_far)} of {pages.show(length)}"
       "Shot {shot}, credited {pages.show(today)}. {status}, at {share}."
     }

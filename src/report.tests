@@ -8,14 +8,20 @@ const breakdown = """
   4,29,EXT. HIGHWAY - NIGHT
   """
 
-// Each of `days` is the rows of one day's notes.
-fn report_of(days: [Str]) -> Report {
+fn report_from(script: Str, notes: [Text]) -> Report {
+  days = notes.map(sheet => sheets.read_notes(sheet))
   Report {
     title: "The Long Way Home",
     date: time.Date.of(2027, 1, 5) else panic("that's a date"),
-    script: sheets.read_breakdown(breakdown),
-    days: days.map(rows => sheets.read_notes("scene,pages,complete,remarks\n{rows}")),
+    day_number: days.size,
+    ledger: credit.replay(sheets.read_breakdown(script), days[..days.size - 1]),
+    today: days[days.size - 1],
   }
+}
+
+// Each of `days` is the rows of one day's notes.
+fn report_of(days: [Str]) -> Report {
+  report_from(breakdown, days.map(rows => "scene,pages,complete,remarks\n{rows}"))
 }
 
 test "a day with scenes, an added scene and a pickup" {
@@ -154,12 +160,8 @@ test "the report matches a simple model" (
     {or_none(pickups)}
     """
 
-  report = Report {
-    ..report_of([""]),
-    script: sheets.read_breakdown("scene,eighths\n0,{lengths[0]}\n1,{lengths[1]}\n2,{lengths[2]}"),
-    days: days.map(day => sheets.read_notes(sheet_of(day))),
-  }
-
+  script = "scene,eighths\n0,{lengths[0]}\n1,{lengths[1]}\n2,{lengths[2]}"
+  report = report_from(script, days.map(day => sheet_of(day)))
   expect report.body().cut_text("\n\n").1 == expected
 }
 

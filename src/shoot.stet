@@ -40,6 +40,9 @@ pub fn Script.add(edit self, number: Str, take scene: Scene) {
   @scenes[number] = scene
 }
 
+// A scene that the script doesn't have has no pages to earn.
+pub fn Script.length_of(self, number: Str) -> Eighths { @scenes.get(number)?.length else 0 }
+
 pub fn Day.new() -> Day { Day { notes: Map() } }
 
 // A scene may be noted several times in a day, as when the unit goes back to it after lunch. Its
