@@ -1,14 +1,16 @@
-// Reads the breakdown and the scene notes, which are CSV files with a row of headings.
+// Reads the breakdown, its revisions and the scene notes, which are CSV files with a row of
+// headings.
 import csv
+import time
 import unicode
 import ./input { Mistake }
 import ./pages { Eighths }
-import ./shoot { Day, Note, Scene, SceneNumber, Script }
+import ./shoot { Change, Day, Note, Revision, Scene, SceneNumber, Script }
 
 // A row's cells by their headings. It has every heading, even if the row was cut short.
 type Row { line: Int, cells: Map<Text, Text> }
 
-type Sheet = breakdown | notes
+type Sheet = breakdown | revision | notes
 
 const separators: List<csv.Separator> = [',', ';', '\t', '|']
 const line_breaks = ascii_set("\r\n")
@@ -23,6 +25,24 @@ pub fn read_breakdown(text: Str) -> Script {
 
   if script.scenes.is_empty() { fail Mistake { line: none, message: "there are no scenes" } }
   script
+}
+
+pub fn read_revision(text: Str, date: time.Date) -> Revision {
+  claim if succeeds { result.date == date }
+
+  var revision = Revision.new(date)
+  for row in read_rows(text, :revision) {
+    number = row.scene_number()
+    change = Change {
+      line: row.line,
+      length: row.new_length(),
+      description: row.cell("description"),
+    }
+
+    revision.add(number, change) catch problem { fail row.mistake(problem.message) }
+  }
+
+  revision
 }
 
 pub fn read_notes(text: Str) -> Day {
@@ -93,8 +113,12 @@ fn holds_a_row(cell: Str, separator: csv.Separator, sheet: Sheet) -> Bool {
   if lines.size == 1 or not cell.has(separator) { return false }
 
   pieces = lines.flat_map(line => line.split(separator).map(piece => input.one_line(piece)))
-  pieces.any(piece => pages.parse(piece) is not none)
-    and (sheet == :breakdown or pieces.any(piece => parse_yes_or_no(piece) is not none))
+  has_pages = pieces.any(piece => pages.parse(piece) is not none)
+  match sheet {
+    :breakdown => has_pages
+    :revision => has_pages or pieces.any(piece => says_omit(piece))
+    :notes => has_pages and pieces.any(piece => parse_yes_or_no(piece) is not none)
+  }
 }
 
 fn check_headings(headings: [Text], sheet: Sheet) {
@@ -141,6 +165,14 @@ fn Row.page_count(self) -> Eighths {
   pages.parse(@cell("pages"))
     else fail @mistake("expected pages such as 2 3/8, 3/8 or 2, not \"{@cell("pages")}\"")
 }
+
+// Returns none if the row omits its scene.
+fn Row.new_length(self) -> Eighths? {
+  if says_omit(@cell("pages")) or says_omit(@cell("eighths")) { return none }
+  @page_count()
+}
+
+fn says_omit(text: Str) -> Bool { text.lower_ascii() is "omit" | "omitted" }
 
 fn Row.is_complete(self) -> Bool {
   parse_yes_or_no(@cell("complete"))

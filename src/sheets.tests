@@ -229,3 +229,64 @@ test "a row is refused as totals just when its scene has that word, however it's
 
   expect word != "total" and scene_count == 3
 }
+
+fn revision_of(text: Str) -> Revision {
+  read_revision(text, time.Date.of(2027, 1, 5) else panic("that's a date"))
+}
+
+fn revision_mistake(text: Str) -> Mistake? {
+  _ = revision_of(text) catch mistake { return mistake }
+  none
+}
+
+test "a revision gives new lengths, or omits scenes, in the order of its rows" {
+  omit = each("omit", "Omit", "omitted", " OMITTED ")
+  revision = revision_of(
+    each(
+      "scene,pages,description\n4,3 0/8,EXT. ROAD\n1,{omit}\n\n2a,0\n",
+      "Eighths;Scene;Description\n24;4;EXT. ROAD\n{omit};1\n\n0;2a\n",
+    )
+  )
+  expect revision.changes.keys() == ["4", "1", "2A"]
+  expect revision.changes.values() == [
+    Change { line: 2, length: 24, description: "EXT. ROAD" },
+    Change { line: 3, length: none },
+    Change { line: 5, length: 0 },
+  ]
+}
+
+test "a revision may have no rows" { expect revision_of("scene,pages\n").changes.is_empty() }
+
+test "a revision can't list a scene twice" {
+  expect revision_mistake("scene,pages\n4a,{each("1", "omit")}\n4A,{each("2", "omit")}")
+    == Mistake { line: 3, message: "this scene is already in this revision" }
+}
+
+test "a mistake in the breakdown is the same mistake in a revision" {
+  sheet = each(
+    "",
+    "scene,length\n",
+    "scene,pages,eighths\n1,omit,omit\n",
+    "scene,pages\n1,2\nTotal,2\n",
+    "scene,pages\nSubtotal,omit\n",
+    "scene,pages\n,omit\n",
+    "scene,pages,description\n1,,omit\n",
+    "scene,pages\n1,omits\n",
+    "scene,pages\n1,11/8\n",
+    "scene,eighths\n1,-3\n",
+    "scene,pages\n1,omit,INT. KITCHEN\n",
+    "scene,pages,description\n1,2,\"\n2,3,\"\n",
+  )
+  expect revision_mistake(sheet) is not none
+  expect revision_mistake(sheet) == breakdown_mistake(sheet)
+}
+
+test "only a revision may omit a scene" {
+  expect breakdown_mistake("scene,pages\n1,2\n2,omit")?.line == 3
+  expect notes_mistake("1,omit,no")?.line == 2
+}
+
+// The swallowed row has no number in it, so only its "omit" gives it away.
+test "two ditto marks don't swallow a row that omits its scene" {
+  expect revision_mistake("scene,pages,description\n2A,omit,\"\n2B,omit,\"\n")?.line == 2
+}

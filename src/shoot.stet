@@ -1,4 +1,5 @@
-// The facts that a report is worked out from: the script breakdown, and each day's scene notes.
+// The facts that a report is worked out from: the script, its revisions and each day's notes.
+import time
 import ./pages { Eighths }
 
 // A scene's name in the script, such as "12A".
@@ -20,8 +21,16 @@ pub data Note { shot: Eighths, is_complete: Bool, remarks: List<Text> = [] }
 pub type Day { pub readonly notes: Map<SceneNumber, Note> }
   claim every number, _ in @notes { not names_a_total(number) }
 
+// A row of a revision. It has no length if it omits its scene.
+pub data Change { line: Int, length: Eighths?, description: Text = "" }
+
+// The scenes that change at the start of a date, in the order of its file.
+pub type Revision { pub readonly date: time.Date, pub readonly changes: Map<SceneNumber, Change> }
+  claim every number, _ in @changes { not names_a_total(number) }
+
 pub table Problem | message: Str {
   repeated_scene  | "this scene is already in the breakdown"
+  repeated_change | "this scene is already in this revision"
   too_many_pages  | "there are too many pages to add up"
 }
 
@@ -42,6 +51,20 @@ pub fn Script.add(edit self, number: Str, take scene: Scene) {
 
 // A scene that the script doesn't have has no pages to earn.
 pub fn Script.length_of(self, number: Str) -> Eighths { @scenes.get(number)?.length else 0 }
+
+pub fn Revision.new(date: time.Date) -> Revision { Revision { date, changes: Map() } }
+
+pub fn Revision.add(edit self, number: Str, take change: Change) {
+  proved require not names_a_total(number)
+  claim fails == (old @changes).has(number)
+  claim if succeeds { @changes.get(number) == change }
+  claim every other: Text {
+    other == number or @changes.get(other) == (old @changes).get(other)
+  }
+
+  if @changes.has(number) { fail Problem.repeated_change }
+  @changes[number] = change
+}
 
 pub fn Day.new() -> Day { Day { notes: Map() } }
 
