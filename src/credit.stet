@@ -1,7 +1,9 @@
-// How many pages each scene has earned. Credit is always worked out afresh from the days' notes,
-// which are given in order of date, so running a report again can't count anything twice.
+// How many pages each scene has earned. Credit is always worked out afresh from the shoot's
+// history, so running a report again can't count anything twice.
+import time
+import ./input { Mistake }
 import ./pages { Eighths }
-import ./shoot { Day, Note, SceneNumber, Script }
+import ./shoot { Change, Day, Event, Note, Problem, Revision, Scene, SceneNumber, Script }
 
 // Where the shoot stands on the morning of a day, before anything is shot.
 pub type Ledger {
@@ -9,12 +11,39 @@ pub type Ledger {
   credits: Map<SceneNumber, Eighths> = Map(),
   completed: Set<SceneNumber> = Set(),
   pub readonly before_today: Eighths = 0,
+  pub readonly revised: Revised,
 }
   claim every number, credit in @credits { credit <= @script.length_of(number) }
-  claim @before_today == @credits.values().sum()
+  claim @before_today - @revised.taken_back == @credits.values().sum()
+  claim @revised.was + @revised.plus - @revised.less == @script.length
+  claim @revised.taken_back == @revised.rows.sum(row => row.taken_back)
+  claim @revised.plus == @revised.rows.sum(row => max(row.growth(), 0))
+  claim @revised.less == @revised.rows.sum(row => max(-row.growth(), 0))
+
+// What the revisions since the previous day did. `was` is the script's length on that day.
+pub data Revised {
+  was: Eighths,
+  plus: Eighths = 0,
+  less: Eighths = 0,
+  taken_back: Eighths = 0,
+  rows: List<RevisedScene> = [],
+}
+
+// What one row of a revision did. A length is none while the script doesn't have the scene.
+pub data RevisedScene {
+  date: time.Date,
+  number: SceneNumber,
+  description: Text,
+  was: Eighths?,
+  now: Eighths?,
+  taken_back: Eighths,
+}
+
+pub data BadRevision { date: time.Date, mistake: Mistake }
 
 pub data Totals {
   before_today: Eighths,
+  taken_back: Eighths,
   today: Eighths,
   so_far: Eighths,
   remaining: Eighths,
@@ -22,41 +51,95 @@ pub data Totals {
   left_in_completed: Eighths,
 }
 
-spec fn was_completed(number: Str, days: [Day]) -> Bool {
-  any day in days { day.completes(number) }
+spec fn shot_in(event: Event, number: Str) -> Int {
+  if event is :day(day) { day.shot(number) } else { 0 }
 }
 
-// All that was shot of a scene, up to and including the day on which it was first completed.
-spec fn shot_while_open(number: Str, days: [Day]) -> Int {
-  claim 0 <= result <= days.sum(day => day.shot(number))
-
-  last = days.last() else return 0
-  earlier = days[..days.size - 1]
-  shot_while_open(number, earlier)
-    + if was_completed(number, earlier) { 0 } else { last.shot(number) }
+spec fn was_completed(number: Str, history: [Event]) -> Bool {
+  any event in history { event is :day(day) and day.completes(number) }
 }
 
-// Returns the ledger on the morning after these days.
-pub fn replay(take breakdown: Script, days: [Day]) -> Ledger {
-  claim identical(result.script, old breakdown)
-  claim every number: Text {
-    result.credit(number) == min(shot_while_open(number, days), result.script.length_of(number))
-      and result.is_completed(number) == was_completed(number, days)
+// A scene's length after this history, or none if the script doesn't have it then.
+spec fn length_after(number: Str, breakdown: Script, history: [Event]) -> Eighths? {
+  last = history.last() else return breakdown.scenes.get(number)?.length
+  if last is :revision(revision) and revision.changes.get(number) is some(change) {
+    return change.length
   }
 
-  // Producers are never told of pages that the scene doesn't have, or that nobody shot.
-  claim every number: Text { result.credit(number) <= result.script.length_of(number) }
-  claim every number: Text { result.credit(number) <= days.sum(day => day.shot(number)) }
+  length_after(number, breakdown, history[..history.size - 1])
+}
 
-  var ledger = Ledger { script: breakdown }
-  for day in days { ledger.close_day(day) }
+// The rule of credit, for one scene at a time.
+spec fn credit_after(number: Str, breakdown: Script, history: [Event]) -> Int {
+  // Producers are never told of pages that the scene doesn't have, or that nobody shot.
+  claim 0 <= result <= (length_after(number, breakdown, history) else 0)
+  claim result <= history.sum(event => shot_in(event, number))
+
+  last = history.last() else return 0
+  earlier = history[..history.size - 1]
+  shot = if was_completed(number, earlier) { 0 } else { shot_in(last, number) }
+  min(
+    credit_after(number, breakdown, earlier) + shot,
+    length_after(number, breakdown, history) else 0,
+  )
+}
+
+// Returns the ledger on the morning after this history.
+pub fn replay(take breakdown: Script, history: [Event]) -> Ledger {
+  claim if succeeds {
+    every number: Text {
+      result.credit(number) == credit_after(number, old breakdown, history)
+        and result.script.scenes.get(number)?.length == length_after(number, old breakdown, history)
+        and result.is_completed(number) == was_completed(number, history)
+    }
+  }
+
+  var ledger = Ledger { revised: Revised { was: breakdown.length }, script: breakdown }
+  for event in history {
+    match event {
+      :revision(revision) => ledger.revise(revision)
+      :day(day) => ledger.close_day(day)
+    }
+  }
+
   ledger
 }
 
-// Whatever later days' notes say, a completed scene's credit stays as it was.
-pub proof fn completed_scenes_earn_no_more(number: Str, breakdown: Script, days: [Day], cut: Size) {
-  require cut <= days.size, was_completed(number, days[..cut])
-  claim replay(breakdown, days).credit(number) == replay(breakdown, days[..cut]).credit(number)
+// All that was shot of a scene, up to and including the day on which it was first completed.
+spec fn shot_while_open(number: Str, history: [Event]) -> Int {
+  claim result >= 0
+
+  last = history.last() else return 0
+  earlier = history[..history.size - 1]
+  shot_while_open(number, earlier)
+    + if was_completed(number, earlier) { 0 } else { shot_in(last, number) }
+}
+
+// A scene that no revision names earns just what was shot while it was open, up to its length.
+pub proof fn unrevised_scenes_lose_nothing(number: Str, breakdown: Script, history: [Event]) {
+  require every event in history {
+    not (event is :revision(revision) and revision.changes.has(number))
+  }
+
+  claim credit_after(number, breakdown, history)
+    == min(shot_while_open(number, history), breakdown.length_of(number))
+}
+
+// Whatever later notes and revisions say, a completed scene's credit never rises.
+pub proof fn completed_scenes_earn_no_more(
+  number: Str,
+  breakdown: Script,
+  history: [Event],
+  cut: Size,
+) {
+  require cut <= history.size, was_completed(number, history[..cut])
+  claim credit_after(number, breakdown, history) <= credit_after(number, breakdown, history[..cut])
+}
+
+// No run of revisions gives credit, whatever was shot or taken back before it.
+pub proof fn revisions_give_no_credit(number: Str, breakdown: Script, history: [Event], cut: Size) {
+  require cut <= history.size, every event in history[cut..] { event is :revision(_) }
+  claim credit_after(number, breakdown, history) <= credit_after(number, breakdown, history[..cut])
 }
 
 pub fn Ledger.credit(self, number: Str) -> Eighths { @credits.get(number) else 0 }
@@ -78,8 +161,59 @@ pub fn Ledger.earns(self, number: Str, shot: Eighths) -> Eighths {
   min(shot, @script.length_of(number) - @credit(number))
 }
 
+fn Ledger.revise(edit self, revision: Revision) {
+  date = revision.date
+  for number, change in revision.changes {
+    @change_scene(date, number, change) catch problem {
+      fail BadRevision { date, mistake: Mistake { line: change.line, message: problem.message } }
+    }
+  }
+
+  // This waits for the last row, so that a revision may replace every scene.
+  if @script.scenes.is_empty() {
+    fail BadRevision {
+      date,
+      mistake: Mistake { line: none, message: "this revision leaves the script with no scenes" },
+    }
+  }
+}
+
+fn Ledger.change_scene(edit self, date: time.Date, number: Str, change: Change) {
+  proved require not shoot.names_a_total(number)
+
+  scene = @script.scenes.get(number)
+  if scene is none and change.length is none { fail Problem.not_in_script }
+
+  row = RevisedScene {
+    date,
+    number,
+    description: if change.description.is_empty() {
+      scene?.description else ""
+    } else {
+      change.description
+    },
+    was: scene?.length,
+    now: change.length,
+    taken_back: max(@credit(number) - (change.length else 0), 0),
+  }
+
+  plus = @revised.plus.checked_add(max(row.growth(), 0)) else fail Problem.too_many_pages
+  less = @revised.less.checked_add(max(-row.growth(), 0)) else fail Problem.too_many_pages
+
+  @script.revise(number, row.now.map(length => Scene { length, description: row.description }))
+  if row.taken_back > 0 { @credits[number] -= row.taken_back }
+  @revised.plus = plus
+  @revised.less = less
+  @revised.taken_back += row.taken_back
+  @revised.rows.push(row)
+}
+
+fn RevisedScene.growth(self) -> Int { (@now else 0) - (@was else 0) }
+
 // Moves on to the next morning.
 fn Ledger.close_day(edit self, today: Day) {
+  @before_today -= @revised.taken_back
+  @revised = Revised { was: @script.length }
   for number, note in today.notes { @record(number, note) }
 }
 
@@ -115,7 +249,8 @@ pub fn Ledger.totals(self, today: Day) -> Totals {
   claim never panics
   claim result.so_far == entries.sum(entry => credit_tonight(self, today, entry.key))
   claim result.before_today == @before_today
-  claim result.before_today + result.today == result.so_far
+  claim result.taken_back == @revised.taken_back
+  claim result.before_today - result.taken_back + result.today == result.so_far
   claim result.so_far + result.remaining == @script.scenes.values().sum(scene => scene.length)
   claim result.today == entries.sum(entry => earned_today(self, today, entry.key))
   claim result.left_in_completed == shortfall(self, today)
@@ -123,6 +258,7 @@ pub fn Ledger.totals(self, today: Day) -> Totals {
 
   var totals = Totals {
     before_today: @before_today,
+    taken_back: @revised.taken_back,
     today: 0,
     so_far: 0,
     remaining: 0,

@@ -7,7 +7,7 @@ import ./input { Mistake }
 import ./production { Production }
 import ./report { Report }
 import ./sheets
-import ./shoot { Day, Script }
+import ./shoot { Day, Event, Script }
 
 pub data BadFile { message: Text }
 
@@ -35,7 +35,7 @@ pub fn read_report(shoot: Path, title: Str, wanted: time.Date?) -> Report {
       and listed == notes_folder(shoot)
       and folder == listed
       and last credit.replay(_, earlier) returned ledger
-      and identical(earlier + [result.today], days)
+      and identical(earlier + [Event.day(result.today)], days.map(day => Event.day(day)))
       and identical(result.ledger, ledger)
       and result.day_number == dates.size
       and is_ascending(dates)
@@ -78,7 +78,10 @@ pub fn read_report(shoot: Path, title: Str, wanted: time.Date?) -> Report {
   today = dates.find(date) else fail bad_file(notes, "there are no notes for {date}")
 
   days = read_days(notes, dates[..today + 1])
-  ledger = credit.replay(script, days[..today])
+  ledger = credit.replay(script, days[..today].map(day => Event.day(day))) catch _ {
+    panic("no revisions are read yet")
+  }
+
   Report { title, date, day_number: today + 1, ledger, today: days[today] }
 }
 

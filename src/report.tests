@@ -14,7 +14,10 @@ fn report_from(script: Str, notes: [Text]) -> Report {
     title: "The Long Way Home",
     date: time.Date.of(2027, 1, 5) else panic("that's a date"),
     day_number: days.size,
-    ledger: credit.replay(sheets.read_breakdown(script), days[..days.size - 1]),
+    ledger: credit.replay(
+      sheets.read_breakdown(script),
+      days[..days.size - 1].map(day => shoot.Event.day(day)),
+    ),
     today: days[days.size - 1],
   }
 }

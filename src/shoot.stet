@@ -28,9 +28,13 @@ pub data Change { line: Int, length: Eighths?, description: Text = "" }
 pub type Revision { pub readonly date: time.Date, pub readonly changes: Map<SceneNumber, Change> }
   claim every number, _ in @changes { not names_a_total(number) }
 
+// A shoot's history is a list of these, in order of date. A date's revision comes before its notes.
+pub type Event = revision(Revision) | day(Day)
+
 pub table Problem | message: Str {
   repeated_scene  | "this scene is already in the breakdown"
   repeated_change | "this scene is already in this revision"
+  not_in_script   | "this scene can't be omitted, since the script doesn't have it at this date"
   too_many_pages  | "there are too many pages to add up"
 }
 
@@ -47,6 +51,25 @@ pub fn Script.add(edit self, number: Str, take scene: Scene) {
   if @scenes.has(number) { fail Problem.repeated_scene }
   @length = @length.checked_add(scene.length) else fail Problem.too_many_pages
   @scenes[number] = scene
+}
+
+// Adds or replaces a scene, or removes it if there's none to put in its place.
+pub fn Script.revise(edit self, number: Str, take scene: Scene?) {
+  proved require not names_a_total(number)
+  spec revised_length = old @length - (old self).length_of(number) + ((old scene)?.length else 0)
+  claim fails == (revised_length > Int.max_value())
+  claim if fails { identical(self, old self) }
+  claim if succeeds {
+    @scenes.get(number) == old scene and @length == revised_length
+  }
+
+  claim every other: Text {
+    other == number or @scenes.get(other) == (old @scenes).get(other)
+  }
+
+  others = @length - @length_of(number)
+  @length = others.checked_add(scene?.length else 0) else fail Problem.too_many_pages
+  if scene is some(revised) { @scenes[number] = revised } else { @scenes.swap_remove(number) }
 }
 
 // A scene that the script doesn't have has no pages to earn.
