@@ -37,7 +37,7 @@ pub data RevisedScene {
   was: Eighths?,
   now: Eighths?,
   taken_back: Eighths,
-}
+} where was is not none or now is not none
 
 pub data BadRevision { date: time.Date, mistake: Mistake }
 

@@ -1,7 +1,7 @@
 // The words of the report. It has no columns, since mail is mostly read in a proportional font.
 import time
 import zone
-import ./credit { Ledger }
+import ./credit { Ledger, RevisedScene }
 import ./pages { Eighths }
 import ./shoot { Day, Note, SceneNumber }
 
@@ -19,10 +19,14 @@ pub fn Report.subject(self) -> Text {
 }
 
 pub fn Report.body(self) -> Text {
-  // The report ends with the totals and then each of the three lists.
+  // The report ends with the totals, any revisions and then each of the three lists.
   spec totals = "\n{@page_totals()}\n{@scene_totals()}"
   spec lists = "\n{@listing(:scenes)}\n{@listing(:added)}\n{@listing(:pickups)}"
-  claim result.ends_with(totals + lists)
+  claim if @ledger.revised.rows.is_empty() {
+    result.ends_with(totals + lists)
+  } else {
+    result.ends_with(totals + "\n{@revisions()}" + lists)
+  }
 
   date = zone.format("%A %-d %B %Y", @date.start_of_day())
   var parts: List<Text> = [
@@ -30,6 +34,7 @@ pub fn Report.body(self) -> Text {
     @page_totals(),
     @scene_totals(),
   ]
+  if not @ledger.revised.rows.is_empty() { parts.push(@revisions()) }
   for section in Section.all { parts.push(@listing(section)) }
   parts.join("\n")
 }
@@ -97,6 +102,11 @@ fn Report.page_totals(self) -> Text {
   // Each total is printed beside its own label.
   claim result.starts_with(
     "PAGES\nToday: {pages.show(figures.today)}\nBefore today: {pages.show(figures.before_today)}\n"
+      + (if figures.taken_back > 0 {
+        "Taken back by revisions: {pages.show(figures.taken_back)}\n"
+      } else {
+        ""
+      })
       + "Shot so far: {pages.show(figures.so_far)}\nRemaining: {pages.show(figures.remaining)}\n"
       + "Script total: {pages.show(figures.so_far + figures.remaining)}\n"
   )
@@ -109,6 +119,13 @@ fn Report.page_totals(self) -> Text {
     PAGES
     Today: {pages.show(totals.today)}
     Before today: {pages.show(totals.before_today)}
+
+    """
+  if totals.taken_back > 0 {
+    text.add("Taken back by revisions: {pages.show(totals.taken_back)}\n")
+  }
+
+  text += """
     Shot so far: {pages.show(totals.so_far)}
     Remaining: {pages.show(totals.remaining)}
     Script total: {pages.show(@ledger.script.length)}
@@ -131,6 +148,34 @@ fn Report.scene_totals(self) -> Text {
     Completed so far: {so_far} of {@ledger.script.scenes.size}
 
     """
+}
+
+fn Report.revisions(self) -> Text {
+  // Each sum is beside its own word. Then there's one entry for each row, and nothing else.
+  spec sums = "was {pages.show(@ledger.revised.was)}, plus {pages.show(@ledger.revised.plus)}, "
+    + "less {pages.show(@ledger.revised.less)}, now {pages.show(@ledger.script.length)}"
+  claim result
+    == "SCRIPT REVISIONS\nScript {sums}.\n"
+      + @ledger.revised.rows.flat_map(row => revision_entry(row).bytes)
+
+  revised = @ledger.revised
+  var text = "SCRIPT REVISIONS\n"
+    + "Script was {pages.show(revised.was)}, plus {pages.show(revised.plus)}, "
+    + "less {pages.show(revised.less)}, now {pages.show(@ledger.script.length)}.\n"
+  for row in revised.rows { text.add(revision_entry(row)) }
+  text
+}
+
+fn revision_entry(row: RevisedScene) -> Text {
+  change = match (row.was, row.now) {
+    (some(was), some(now)) => "Revised on {row.date}, from {pages.show(was)} to {pages.show(now)}."
+    (some(was), none) => "Omitted on {row.date}, was {pages.show(was)}."
+    (none, some(now)) => "Added on {row.date}, at {pages.show(now)}."
+    (none, none) => panic("a RevisedScene has at least one length")
+  }
+
+  loss = if row.taken_back > 0 { " Taken back: {pages.show(row.taken_back)}." } else { "" }
+  "{heading_of(row.number, row.description)}\n  {change}{loss}\n"
 }
 
 fn Report.listing(self, section: Section) -> Text {
@@ -163,7 +208,10 @@ fn Report.entry(self, section: Section, number: Str) -> Text {
 }
 
 fn Report.scene_heading(self, number: Str) -> Text {
-  description = @ledger.script.scenes.get(number)?.description else ""
+  heading_of(number, @ledger.script.scenes.get(number)?.description else "")
+}
+
+fn heading_of(number: Str, description: Str) -> Text {
   if description.is_empty() { "Scene {number}" } else { "Scene {number}: {description}" }
 }
 

@@ -1,4 +1,5 @@
 import ./sheets
+import ./shoot { Event }
 
 const breakdown = """
   scene,eighths,description
@@ -8,23 +9,23 @@ const breakdown = """
   4,29,EXT. HIGHWAY - NIGHT
   """
 
-fn report_from(script: Str, notes: [Text]) -> Report {
-  days = notes.map(sheet => sheets.read_notes(sheet))
+const tuesday = time.Date.of(2027, 1, 5) else panic("that's a date")
+
+fn report_from(script: Str, history: [Event], today: Str) -> Report {
   Report {
     title: "The Long Way Home",
-    date: time.Date.of(2027, 1, 5) else panic("that's a date"),
-    day_number: days.size,
-    ledger: credit.replay(
-      sheets.read_breakdown(script),
-      days[..days.size - 1].map(day => shoot.Event.day(day)),
-    ),
-    today: days[days.size - 1],
+    date: tuesday,
+    day_number: history.count(event => event is :day(_)) + 1,
+    ledger: credit.replay(sheets.read_breakdown(script), history),
+    today: sheets.read_notes(today),
   }
 }
 
 // Each of `days` is the rows of one day's notes.
 fn report_of(days: [Str]) -> Report {
-  report_from(breakdown, days.map(rows => "scene,pages,complete,remarks\n{rows}"))
+  notes = days.map(rows => "scene,pages,complete,remarks\n{rows}")
+  history = notes[..days.size - 1].map(sheet => Event.day(sheets.read_notes(sheet)))
+  report_from(breakdown, history, notes[days.size - 1])
 }
 
 test "a day with scenes, an added scene and a pickup" {
@@ -91,6 +92,17 @@ type Number = Int where 0 <= it <= 3
 type Count = Int where 0 <= it <= 20
 data Jotting { scene: Number, shot: Count, is_complete: Bool }
 
+table Description | text: Str {
+  blank           | ""
+  barn            | "EXT. BARN"
+  van             | "INT. VAN"
+}
+
+data Rewrite { scene: Number, length: Count?, description: Description }
+
+// The revisions since the day before, and then the day's notes.
+data WorkDay { revisions: List<List<Rewrite>>, notes: List<Jotting> }
+
 fn in_pages(eighths: Int) -> Text {
   var whole = 0, rest = eighths
   while rest >= 8 {
@@ -101,29 +113,95 @@ fn in_pages(eighths: Int) -> Text {
   if whole > 0 { "{whole} {rest}/8" } else { "{rest}/8" }
 }
 
-// The model colors in a scene's eighths one at a time, as on a paper breakdown.
 test "the report matches a simple model" (
   lengths: [Count; 3],
   earlier: List<List<Jotting>>,
   today: List<Jotting>,
 ) {
-  var days = copy earlier
-  days.push(today)
+  expect_model(lengths, (earlier + [today]).map(notes => WorkDay { revisions: [], notes }))
+}
 
-  var colored = [0; 3], colored_before = [0; 3], done = [false; 4], done_before = [false; 4]
+test "each day's report matches the model, however the script is revised" (
+  lengths: [Count; 3],
+  days: [WorkDay; 4],
+) {
+  for count in 1..=4 { expect_model(lengths, days[..count]) }
+}
+
+// The model colors in a scene's eighths one at a time, as on a paper breakdown, and rubs out those
+// that a revision cuts. It passes over rows that would be mistakes, which have their own tests.
+fn expect_model(breakdown_lengths: [Count; 3], days: [WorkDay]) {
+  [first, second, third] = breakdown_lengths
+  var lengths: [Int; 4] = [first, second, third, 0]
+  var in_script = [true, true, true, false], titles = [Description.blank; 4]
+  var colored = [0; 4], colored_before = [0; 4], done = [false; 4], done_before = [false; 4]
+  var before_today = 0, was = 0, plus = 0, less = 0, rubbed_out = 0, entries = ""
+  var history = List<Event>(), date = tuesday
   for day in days {
+    (before_today, was, plus, less, rubbed_out, entries) =
+      (colored.sum(), lengths.sum(), 0, 0, 0, "")
+    for rows in day.revisions {
+      date = date.plus_days(1) else panic("the shoot is short")
+      var sheet = "scene,pages,description\n", named = Set<Int>()
+      for row in rows {
+        scene = row.scene
+        can_omit = in_script[scene] and in_script.count(is_in => is_in) > 1
+        if (row.length is none and not can_omit) or not named.add(scene) { continue }
+        sheet.add(
+          "{scene},{row.length.map(length => in_pages(length)) else "omit"},{row.description.text}\n"
+        )
+
+        from = in_pages(lengths[scene])
+        var taken = 0
+        while lengths[scene] < (row.length else 0) {
+          lengths[scene] += 1
+          plus += 1
+        }
+
+        while lengths[scene] > (row.length else 0) {
+          if colored[scene] == lengths[scene] {
+            colored[scene] -= 1
+            taken += 1
+          }
+
+          lengths[scene] -= 1
+          less += 1
+        }
+
+        if row.description != :blank { titles[scene] = row.description }
+        entries.add("{title(scene, titles)}\n  ")
+        if row.length is none {
+          entries.add("Omitted on {date}, was {from}.")
+          titles[scene] = :blank
+        } else if in_script[scene] {
+          entries.add("Revised on {date}, from {from} to {in_pages(lengths[scene])}.")
+        } else {
+          entries.add("Added on {date}, at {in_pages(lengths[scene])}.")
+        }
+
+        entries.add(if taken > 0 { " Taken back: {in_pages(taken)}.\n" } else { "\n" })
+        rubbed_out += taken
+        in_script[scene] = row.length is not none
+      }
+
+      history.push(:revision(sheets.read_revision(sheet, date)))
+    }
+
     colored_before = colored
     done_before = done
-    for note in day {
+    for note in day.notes {
       for _ in 0..note.shot {
-        if note.scene == 3 or done_before[note.scene] { break }
+        if not in_script[note.scene] or done_before[note.scene] { break }
         if colored[note.scene] < lengths[note.scene] { colored[note.scene] += 1 }
       }
 
       if note.is_complete { done[note.scene] = true }
     }
+
+    history.push(:day(sheets.read_notes(sheet_of(day.notes))))
   }
 
+  today = days[days.size - 1].notes
   var scenes = "", added = "", pickups = "", listed = Set<Int>()
   for note in today {
     scene = note.scene
@@ -131,30 +209,36 @@ test "the report matches a simple model" (
     shot = in_pages(today.sum(other => if other.scene == scene { other.shot } else { 0 }))
     status = if done[scene] { "Complete" } else { "Not complete" }
     if done_before[scene] {
-      pickups.add("Scene {scene}\n  Shot {shot}.\n")
-    } else if scene == 3 {
+      pickups.add("{title(scene, titles)}\n  Shot {shot}.\n")
+    } else if not in_script[scene] {
       added.add("Scene {scene}\n  Shot {shot}. {status}.\n")
     } else {
       earned = in_pages(colored[scene] - colored_before[scene])
       share = "{in_pages(colored[scene])} of {in_pages(lengths[scene])}"
-      scenes.add("Scene {scene}\n  Shot {shot}, credited {earned}. {status}, at {share}.\n")
+      scenes.add(
+        "{title(scene, titles)}\n  Shot {shot}, credited {earned}. {status}, at {share}.\n"
+      )
     }
   }
 
-  left = [0, 1, 2].sum(scene => if done[scene] { lengths[scene] - colored[scene] } else { 0 })
+  script = [0, 1, 2, 3].filter(scene => in_script[scene])
+  left = script.sum(scene => if done[scene] { lengths[scene] - colored[scene] } else { 0 })
   shortfall = "The pages remaining include {in_pages(left)} not shot in completed scenes.\n"
+  taken_back = "\nTaken back by revisions: {in_pages(rubbed_out)}"
+  revisions = "\nSCRIPT REVISIONS\nScript was {in_pages(was)}, plus {in_pages(plus)}, "
+    + "less {in_pages(less)}, now {in_pages(lengths.sum())}.\n{entries}"
   expected = """
     PAGES
     Today: {in_pages(colored.sum() - colored_before.sum())}
-    Before today: {in_pages(colored_before.sum())}
+    Before today: {in_pages(before_today)}{if rubbed_out > 0 { taken_back } else { "" }}
     Shot so far: {in_pages(colored.sum())}
     Remaining: {in_pages(lengths.sum() - colored.sum())}
     Script total: {in_pages(lengths.sum())}
     {if left > 0 { shortfall } else { "" }}
     SCENES
-    Completed today: {[0, 1, 2].count(scene => done[scene] and not done_before[scene])}
-    Completed so far: {[0, 1, 2].count(scene => done[scene])} of 3
-
+    Completed today: {script.count(scene => done[scene] and not done_before[scene])}
+    Completed so far: {script.count(scene => done[scene])} of {script.size}
+    {if entries.is_empty() { "" } else { revisions }}
     TODAY'S SCENES
     {or_none(scenes)}
     ADDED SCENES (not in the breakdown, so no credit)
@@ -163,9 +247,16 @@ test "the report matches a simple model" (
     {or_none(pickups)}
     """
 
-  script = "scene,eighths\n0,{lengths[0]}\n1,{lengths[1]}\n2,{lengths[2]}"
-  report = report_from(script, days.map(day => sheet_of(day)))
+  report = report_from(
+    "scene,eighths\n0,{first}\n1,{second}\n2,{third}",
+    history[..history.size - 1],
+    sheet_of(today),
+  )
   expect report.body().cut_text("\n\n").1 == expected
+}
+
+fn title(scene: Number, titles: [Description; 4]) -> Text {
+  if titles[scene] == :blank { "Scene {scene}" } else { "Scene {scene}: {titles[scene].text}" }
 }
 
 fn or_none(listing: Str) -> Str {
