@@ -1,4 +1,5 @@
-// Reads a shoot's folder: production.txt, breakdown.csv, and a file in notes/ for each day.
+// Reads a shoot's folder: production.txt, breakdown.csv, and the dated files in notes/ and
+// revisions/.
 import file_details
 import io
 import time
@@ -7,9 +8,14 @@ import ./input { Mistake }
 import ./production { Production }
 import ./report { Report }
 import ./sheets
-import ./shoot { Day, Event, Script }
+import ./shoot { Day, Event, Revision, Script }
 
 pub data BadFile { message: Text }
+
+// A day's notes, or else a revision. They sort by date, with a date's revision before its notes.
+data DatedFile { date: time.Date, is_notes: Bool }
+
+DatedFile is Ordered
 
 pub fn read_production(shoot: Path) -> Production {
   read_file("{shoot}/production.txt", text => production.read(text))
@@ -22,67 +28,112 @@ spec fn is_ascending(dates: [time.Date]) -> Bool {
   }
 }
 
-spec fn has_notes(names: [Text], date: time.Date) -> Bool { names.has("{date}.csv") }
+spec fn has_file(names: [Text], date: time.Date) -> Bool { names.has("{date}.csv") }
 
 spec fn has_placeholder(names: [Text], date: time.Date) -> Bool { names.has(".{date}.csv.icloud") }
 
-// Reports on the day `wanted`, or else on the latest day with notes. Later days aren't read.
+// Reports on the day `wanted`, or else on the latest day with notes. Later files aren't read.
 pub fn read_report(shoot: Path, title: Str, wanted: time.Date?) -> Report {
-  // The report has the notes of every day up to its date, once each and in order, and no others.
+  // The report has the notes of every day up to its date, and the revisions up to that date.
+  claim if succeeds {
+    last days_up_to(shoot, wanted) returned dates
+      and dates.last() == result.date
+      and result.day_number == dates.size
+      and last revisions_up_to(shoot, result.date) returned revised
+      and last read_history(shoot, earlier, revised) returned history
+      and earlier == dates[..dates.size - 1]
+      and last read_day(shoot, result.date) returned today
+      and identical(result.today, today)
+      and last read_script(shoot) returned script
+      and last credit.replay(breakdown, replayed) returned ledger
+      and identical(breakdown, script)
+      and identical(replayed, history)
+      and identical(result.ledger, ledger)
+  }
+
+  claim if succeeds and wanted is some(date) { result.date == date }
+
+  script = read_script(shoot)
+  dates = days_up_to(shoot, wanted)
+  date = dates[dates.size - 1]
+
+  history = read_history(shoot, dates[..dates.size - 1], revisions_up_to(shoot, date))
+  ledger = credit.replay(script, history) catch bad {
+    fail mistake_in(dated_file(revisions_folder(shoot), bad.date), bad.mistake)
+  }
+
+  Report { title, date, day_number: dates.size, ledger, today: read_day(shoot, date) }
+}
+
+// Returns the days with notes, of which the last is the one to report on.
+fn days_up_to(shoot: Path, wanted: time.Date?) -> List<time.Date> {
+  // It has every day up to that one, once each and in order, and no others.
   claim if succeeds {
     last io.list_names(listed) returned names
-      and last read_days(folder, dates) returned days
       and listed == notes_folder(shoot)
-      and folder == listed
-      and last credit.replay(_, earlier) returned ledger
-      and identical(earlier + [Event.day(result.today)], days.map(day => Event.day(day)))
-      and identical(result.ledger, ledger)
-      and result.day_number == dates.size
-      and is_ascending(dates)
-      and dates.last() == result.date
+      and is_ascending(result)
+      and result.last() is some(today)
       and every date: time.Date {
-        dates.has(date) == (has_notes(names, date) and date <= result.date)
+        result.has(date) == (has_file(names, date) and date <= today)
       }
   }
 
   // It leaves out no day that iCloud has a placeholder for, unless an earlier day was asked for.
   claim if succeeds {
-    last io.list_names returned names
-      and last read_days(_, dates) returned _
-      and every date: time.Date {
-        not has_placeholder(names, date) or dates.has(date) or (wanted else date) < date
-      }
+    last io.list_names returned names and every date: time.Date {
+      not has_placeholder(names, date) or result.has(date) or (wanted else date) < date
+    }
   }
 
-  // Its script is what the sheet reader makes of the breakdown.
-  claim if succeeds {
-    last read_script(shoot) returned script and identical(result.ledger.script, script)
-  }
-
-  claim if succeeds and wanted is some(date) { result.date == date }
+  claim if succeeds and wanted is some(date) { result.last() == date }
   claim if succeeds and wanted is none {
     last io.list_names returned names
-      and every date: time.Date { not has_notes(names, date) or date <= result.date }
+      and every date: time.Date { not has_file(names, date) or result.has(date) }
   }
-
-  script = read_script(shoot)
 
   notes = notes_folder(shoot)
   names = io.list_names(notes)
-  dates = shoot_dates(notes, names)
+  dates = dates_in(notes, names, "each day's notes")
   if first_day_in_icloud(names, dates) is some(absent) and absent <= (wanted else absent) {
     fail bad_file(notes, "download the notes for {absent}, which iCloud has taken off this disk")
   }
 
   date = wanted else dates.last() else fail bad_file(notes, "there are no notes yet")
   today = dates.find(date) else fail bad_file(notes, "there are no notes for {date}")
+  copy dates[..today + 1]
+}
 
-  days = read_days(notes, dates[..today + 1])
-  ledger = credit.replay(script, days[..today].map(day => Event.day(day))) catch _ {
-    panic("no revisions are read yet")
+fn revisions_up_to(shoot: Path, today: time.Date) -> List<time.Date> {
+  // It has every revision up to today, even one that iCloud has a placeholder for, and no others.
+  claim if succeeds {
+    last io.exists(folder) returned exists
+      and folder == revisions_folder(shoot)
+      and if exists {
+        last io.list_names(listed) returned names
+          and listed == folder
+          and is_ascending(result)
+          and every date: time.Date {
+            result.has(date) == (has_file(names, date) and date <= today)
+              and (not has_placeholder(names, date) or result.has(date) or today < date)
+          }
+      } else {
+        result.is_empty()
+      }
   }
 
-  Report { title, date, day_number: today + 1, ledger, today: days[today] }
+  revisions = revisions_folder(shoot)
+  if not io.exists(revisions) { return [] }
+
+  names = io.list_names(revisions)
+  dates = dates_in(revisions, names, "each revision")
+  if first_day_in_icloud(names, dates) is some(absent) and absent <= today {
+    fail bad_file(
+      revisions,
+      "download the revision for {absent}, which iCloud has taken off this disk",
+    )
+  }
+
+  dates.filter(date => date <= today)
 }
 
 fn read_script(shoot: Path) -> Script {
@@ -95,36 +146,88 @@ fn read_script(shoot: Path) -> Script {
   read_file("{shoot}/breakdown.csv", text => sheets.read_breakdown(text))
 }
 
-fn read_days(notes: Path, dates: [time.Date]) -> List<Day> {
-  // Each day is in its date's place, and one that can't be read is never passed over.
+fn read_history(shoot: Path, days: [time.Date], revisions: [time.Date]) -> List<Event> {
+  // Each file is in its date's place, and one that can't be read is never passed over.
+  spec listed = in_order(days, revisions)
   claim if succeeds {
-    result.size == dates.size and every at, date in dates { was_read(notes, date, result[at]) }
+    result.size == listed.size and every at, file in listed { was_read(shoot, file, result[at]) }
   }
 
-  dates.map(date => read_day(notes, date))
+  in_order(days, revisions).map(file => read_event(shoot, file))
 }
 
-spec fn was_read(notes: Path, date: time.Date, day: Day) -> Bool {
-  any read_day(folder, named) returned read {
-    folder == notes and named == date and identical(read, day)
+fn in_order(days: [time.Date], revisions: [time.Date]) -> List<DatedFile> {
+  // It has each of those files once, and no others.
+  claim every file: DatedFile {
+    result.count_of(file) == (if file.is_notes { days } else { revisions }).count_of(file.date)
+  }
+
+  // A revision comes after the notes of earlier dates, and before those of its own.
+  claim every i in 0..result.size {
+    every j in 0..i {
+      result[j].date <= result[i].date
+        and (result[j].date < result[i].date or result[i].is_notes or not result[j].is_notes)
+    }
+  }
+
+  var files = days.map(date => DatedFile { date, is_notes: true })
+  files += revisions.map(date => DatedFile { date, is_notes: false })
+  files.sort()
+  files
+}
+
+spec fn was_read(shoot: Path, file: DatedFile, event: Event) -> Bool {
+  any read_event(folder, named) returned read {
+    folder == shoot and named == file and identical(read, event)
   }
 }
 
-fn read_day(notes: Path, date: time.Date) -> Day {
+fn read_event(shoot: Path, file: DatedFile) -> Event {
+  claim if succeeds {
+    match result {
+      :day(day) =>
+        file.is_notes and last read_day(shoot, file.date) returned read and identical(day, read)
+      :revision(revision) => not file.is_notes
+        and last read_revision(shoot, file.date) returned read
+        and identical(revision, read)
+    }
+  }
+
+  if file.is_notes {
+    :day(read_day(shoot, file.date))
+  } else {
+    :revision(read_revision(shoot, file.date))
+  }
+}
+
+fn read_day(shoot: Path, date: time.Date) -> Day {
   // It's what the sheet reader makes of the whole of that date's file.
   claim if succeeds {
     last io.read_text(path, _) returned text
-      and path == notes_file(notes, date)
+      and path == dated_file(notes_folder(shoot), date)
       and last sheets.read_notes(text) returned day
       and identical(result, day)
   }
 
-  read_file(notes_file(notes, date), text => sheets.read_notes(text))
+  read_file(dated_file(notes_folder(shoot), date), text => sheets.read_notes(text))
+}
+
+fn read_revision(shoot: Path, date: time.Date) -> Revision {
+  claim if succeeds {
+    last io.read_text(path, _) returned text
+      and path == dated_file(revisions_folder(shoot), date)
+      and last sheets.read_revision(text, date) returned revision
+      and identical(result, revision)
+  }
+
+  read_file(dated_file(revisions_folder(shoot), date), text => sheets.read_revision(text, date))
 }
 
 fn notes_folder(shoot: Path) -> Path { "{shoot}/notes" }
 
-fn notes_file(notes: Path, date: time.Date) -> Path { "{notes}/{date}.csv" }
+fn revisions_folder(shoot: Path) -> Path { "{shoot}/revisions" }
+
+fn dated_file(folder: Path, date: time.Date) -> Path { "{folder}/{date}.csv" }
 
 // Says whether saving to this path would overwrite one of the shoot's files, or add to its notes.
 pub fn is_input(shoot: Path, path: Path) -> Bool {
@@ -136,20 +239,18 @@ pub fn is_input(shoot: Path, path: Path) -> Bool {
     or io.is_within(file_details.resolve_link(path), notes_folder(shoot))
 }
 
-// A misnamed file is refused, since passing over it would leave a day's pages out of the totals.
-fn shoot_dates(notes: Path, names: [Text]) -> List<time.Date> {
+// A misnamed file is refused, since passing over it would leave its pages out of the totals.
+fn dates_in(folder: Path, names: [Text], contents: Str) -> List<time.Date> {
   claim succeeds == every name in names { is_clutter(name) or date_in_name(name) is not none }
   claim if succeeds {
-    is_ascending(result) and every date: time.Date { result.has(date) == has_notes(names, date) }
+    is_ascending(result) and every date: time.Date { result.has(date) == has_file(names, date) }
   }
 
   var dates = List<time.Date>()
   for name in names {
     if is_clutter(name) { continue }
-    date = date_in_name(name) else fail bad_file(
-      "{notes}/{name}",
-      "name each day's notes by its date, as in 2027-01-04.csv",
-    )
+    date = date_in_name(name)
+      else fail bad_file("{folder}/{name}", "name {contents} by its date, as in 2027-01-04.csv")
     dates.push(date)
   }
 
@@ -197,10 +298,12 @@ fn read_file<T: Owned>(path: Path, parse: fn(Str) -> T fails Mistake) -> T {
     fail bad_file(path, "save this file as UTF-8, which a spreadsheet calls CSV UTF-8")
   }
 
-  parse(text) catch mistake {
-    place = if mistake.line is some(line) { "line {line}: " } else { "" }
-    fail bad_file(path, place + mistake.message)
-  }
+  parse(text) catch mistake { fail mistake_in(path, mistake) }
+}
+
+fn mistake_in(path: Path, mistake: Mistake) -> BadFile {
+  place = if mistake.line is some(line) { "line {line}: " } else { "" }
+  bad_file(path, place + mistake.message)
 }
 
 fn bad_file(path: Path, message: Str) -> BadFile {

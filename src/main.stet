@@ -11,7 +11,7 @@ import ./review
 
 // Writes a film shoot's daily progress report, as an email to its producers.
 data Options {
-  shoot: cli.File,   // the folder with production.txt, breakdown.csv and notes/
+  shoot: cli.File,   // the folder with production.txt, breakdown.csv, notes/ and any revisions/
   date: time.Date?,  // the day to report on, if not the latest with notes
   review: Bool,      // open the draft in your editor first (needs --out)
   preview: Bool,     // write only the report's text, and no email

@@ -680,3 +680,107 @@ test "whatever the report had, an edit is mailed as it was typed or not at all" 
     }
   })
 }
+
+fn write_revision(date: Str, rows: Str) {
+  write_file("film/revisions/{date}.csv", "scene,pages,description\n{rows}")
+}
+
+// Each revision lengthens the scene by its own power of two, and each day shoots more than all of
+// it. So the totals show which revisions came before which days.
+test "a report has the revisions up to its date, and lists those since the day before" (
+  is_worked: [Bool; 9],
+  is_revised: [Bool; 9],
+) with scenarios {
+  with_shoot(() => {
+    remove_file("film/notes/2027-01-04.csv")
+    remove_file("film/notes/2027-01-05.csv")
+    write_file("film/breakdown.csv", "scene,pages\n1,1\n")
+
+    var length = 1, before = 0, listed = List<Text>(), reports = Map<Text, CommandResult>()
+    for day, date in calendar {
+      if is_revised[day] {
+        listed.push("  Revised on {date}, from {length} 0/8 to {2 << day} 0/8.")
+        length = 2 << day
+        write_revision(date, "1,{length}")
+      }
+
+      if not is_worked[day] { continue }
+      write_file("film/notes/{date}.csv", "scene,pages,complete\n1,1000,no\n")
+      result = run_command("film --preview")
+      lines = result.stdout.lines()
+      expect lines.has("Before today: {if before == 0 { "0/8" } else { "{before} 0/8" }}")
+      expect lines.has("Shot so far: {length} 0/8") and lines.has("Script total: {length} 0/8")
+      expect lines.filter(line => line.starts_with("  Revised")).join("\n") == listed.join("\n")
+      reports[date] = result
+      before = length
+      listed.clear()
+    }
+
+    // Nothing that was written afterward has changed a day's report.
+    for date, result in reports { expect run_command("film --preview --date {date}") == result }
+  })
+}
+
+test "a mistake in a revision stops the reports from its date on, and no earlier one"
+    with scenarios {
+  (rows, message) = each(
+    ("2,1\n2,2", "line 3: this scene is already in this revision"),
+    ("Total,2", "line 2: {remove_totals}"[..]),
+    (
+      "2,1\n3,omit",
+      "line 3: this scene can't be omitted, since the script doesn't have it at this date",
+    ),
+    ("1,omit\n2,omit", "this revision leaves the script with no scenes"),
+  )
+  with_shoot(() => {
+    first_day = run_command("film --preview --date 2027-01-04")
+    write_revision("2027-01-05", rows)
+    write_file("film/notes/2027-01-06.csv", "scene,pages,complete\n")
+    expect run_command("film --date 2027-01-05")
+      == refusal("film/revisions/2027-01-05.csv: {message}")
+    expect run_command("film") == refusal("film/revisions/2027-01-05.csv: {message}")
+    expect run_command("film --preview --date 2027-01-04") == first_day
+  })
+}
+
+test "a misnamed revision is refused, and clutter and empty revisions change nothing"
+    with scenarios {
+  with_shoot(() => {
+    usual = run_command("film --preview")
+    write_revision("2027-01-05", "")
+    for name in [".DS_Store", "~$2027-01-05.csv", "2027-01-04.csv~", ".2027-01-05.csv.icloud"] {
+      write_file("film/revisions/{name}", "junk")
+    }
+
+    expect run_command("film --preview") == usual
+
+    write_revision("2027-1-6", "")
+    expect run_command("film") == refusal(
+      "film/revisions/2027-1-6.csv: name each revision by its date, as in 2027-01-04.csv"
+    )
+  })
+}
+
+test "a revision that's only in iCloud stops the reports from its date on" with scenarios {
+  with_shoot(() => {
+    (first_day, latest) =
+      (run_command("film --preview --date 2027-01-04"), run_command("film --preview"))
+    write_file("film/revisions/.2027-01-06.csv.icloud", "placeholder\n")
+    expect run_command("film --preview") == latest
+
+    write_file("film/revisions/.2027-01-05.csv.icloud", "placeholder\n")
+    expect run_command("film") == refusal(
+      "film/revisions: download the revision for 2027-01-05, which iCloud has taken off this disk"
+    )
+    expect run_command("film --preview --date 2027-01-04") == first_day
+  })
+}
+
+test "revisions that can't be listed aren't taken for none" with scenarios {
+  with_shoot(() => {
+    write_file("film/revisions", "an alias")
+    result = run_command("film")
+    expect result.exit_code == 2 and result.stdout == ""
+    expect result.stderr.starts_with("dpr: film/revisions: ")
+  })
+}
