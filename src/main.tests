@@ -784,3 +784,327 @@ test "revisions that can't be listed aren't taken for none" with scenarios {
     expect result.stderr.starts_with("dpr: film/revisions: ")
   })
 }
+
+const four_scenes = """
+  scene,pages,description
+  1,2 3/8,INT. KITCHEN - DAY
+  2,4/8,EXT. PORCH - DAY
+  3,1 4/8,INT. TRUCK - DAY
+  4,3 5/8,EXT. HIGHWAY - NIGHT
+
+  """
+
+// Runs the command on a shoot with those scenes, and these files as well.
+fn expect_run(files: [(Str, Str)], options: Str, expected: CommandResult) {
+  with_shoot(() => {
+    remove_file("film/notes/2027-01-04.csv")
+    remove_file("film/notes/2027-01-05.csv")
+    write_file("film/breakdown.csv", four_scenes)
+    for (name, text) in files { write_file("film/{name}", text) }
+    expect run_command("film {options}") == expected
+  })
+}
+
+test "a report gives the day's revisions, and what they took back" with scenarios {
+  files = [
+    ("notes/2027-01-04.csv", "scene,pages,complete\n1,2 3/8,yes\n2,3/8,no\n"),
+    ("notes/2027-01-05.csv", "scene,pages,complete\n2,3/8,yes\n2A,5/8,yes\n1,1/8,yes\n"),
+    ("revisions/2027-01-05.csv", "scene,pages,description\n1,omit,\n4,3 0/8,\n2a,5/8,\n"),
+  ]
+  stdout = """
+    Home
+    Daily progress report
+    Day 2, Tuesday 5 January 2027
+
+    PAGES
+    Today: 6/8
+    Before today: 2 6/8
+    Taken back by revisions: 2 3/8
+    Shot so far: 1 1/8
+    Remaining: 4 4/8
+    Script total: 5 5/8
+
+    SCENES
+    Completed today: 2
+    Completed so far: 2 of 4
+
+    SCRIPT REVISIONS
+    Script was 8 0/8, plus 5/8, less 3 0/8, now 5 5/8.
+    Scene 1: INT. KITCHEN - DAY
+      Omitted on 2027-01-05, was 2 3/8. Taken back: 2 3/8.
+    Scene 4: EXT. HIGHWAY - NIGHT
+      Revised on 2027-01-05, from 3 5/8 to 3 0/8.
+    Scene 2A
+      Added on 2027-01-05, at 5/8.
+
+    TODAY'S SCENES
+    Scene 2: EXT. PORCH - DAY
+      Shot 3/8, credited 1/8. Complete, at 4/8 of 4/8.
+    Scene 2A
+      Shot 5/8, credited 5/8. Complete, at 5/8 of 5/8.
+
+    ADDED SCENES (not in the breakdown, so no credit)
+    None
+
+    PICKUPS (completed on an earlier day, so no credit)
+    Scene 1
+      Shot 1/8.
+
+    """
+  expect_run(files, "--preview", CommandResult { stdout })
+}
+
+test "a day's report is as it was, whatever is in later revisions" with scenarios {
+  files = [
+    ("notes/2027-01-04.csv", "scene,pages,complete\n1,2 3/8,yes\n2,3/8,no\n"),
+    ("notes/2027-01-05.csv", "scene,pages,complete\n2,3/8,yes\n2A,5/8,yes\n1,1/8,yes\n"),
+    ("revisions/2027-01-05.csv", "scene,pages,description\n1,omit,\n4,3 0/8,\n2a,5/8,\n"),
+    ("revisions/2027-01-06.csv", "scene,pages\n4,lots\n"),
+    ("revisions/.2027-01-07.csv.icloud", "placeholder\n"),
+  ]
+  stdout = """
+    Home
+    Daily progress report
+    Day 1, Monday 4 January 2027
+
+    PAGES
+    Today: 2 6/8
+    Before today: 0/8
+    Shot so far: 2 6/8
+    Remaining: 5 2/8
+    Script total: 8 0/8
+
+    SCENES
+    Completed today: 1
+    Completed so far: 1 of 4
+
+    TODAY'S SCENES
+    Scene 1: INT. KITCHEN - DAY
+      Shot 2 3/8, credited 2 3/8. Complete, at 2 3/8 of 2 3/8.
+    Scene 2: EXT. PORCH - DAY
+      Shot 3/8, credited 3/8. Not complete, at 3/8 of 4/8.
+
+    ADDED SCENES (not in the breakdown, so no credit)
+    None
+
+    PICKUPS (completed on an earlier day, so no credit)
+    None
+
+    """
+  expect_run(files, "--date 2027-01-04 --preview", CommandResult { stdout })
+}
+
+test "a cut and a lengthening over a weekend are both listed, and the credit stays lost"
+    with scenarios {
+  files = [
+    ("notes/2027-01-08.csv", "scene,pages,complete\n1,2 3/8,yes\n2,7/8,no\n3,1 2/8,no\n"),
+    ("notes/2027-01-11.csv", "scene,pages,complete\n3,3/8,no\n2,1/8,no\n1,5/8,yes\n"),
+    ("revisions/2027-01-09.csv", "scene,pages,description\n3,6/8,INT. VAN - DAY\n1,3 0/8,\n"),
+    ("revisions/2027-01-10.csv", "scene,pages,description\n3,2 0/8,\n2,1 0/8,\n"),
+  ]
+  stdout = """
+    Home
+    Daily progress report
+    Day 2, Monday 11 January 2027
+
+    PAGES
+    Today: 4/8
+    Before today: 4 1/8
+    Taken back by revisions: 4/8
+    Shot so far: 4 1/8
+    Remaining: 5 4/8
+    Script total: 9 5/8
+    The pages remaining include 5/8 not shot in completed scenes.
+
+    SCENES
+    Completed today: 0
+    Completed so far: 1 of 4
+
+    SCRIPT REVISIONS
+    Script was 8 0/8, plus 2 3/8, less 6/8, now 9 5/8.
+    Scene 3: INT. VAN - DAY
+      Revised on 2027-01-09, from 1 4/8 to 6/8. Taken back: 4/8.
+    Scene 1: INT. KITCHEN - DAY
+      Revised on 2027-01-09, from 2 3/8 to 3 0/8.
+    Scene 3: INT. VAN - DAY
+      Revised on 2027-01-10, from 6/8 to 2 0/8.
+    Scene 2: EXT. PORCH - DAY
+      Revised on 2027-01-10, from 4/8 to 1 0/8.
+
+    TODAY'S SCENES
+    Scene 3: INT. VAN - DAY
+      Shot 3/8, credited 3/8. Not complete, at 1 1/8 of 2 0/8.
+    Scene 2: EXT. PORCH - DAY
+      Shot 1/8, credited 1/8. Not complete, at 5/8 of 1 0/8.
+
+    ADDED SCENES (not in the breakdown, so no credit)
+    None
+
+    PICKUPS (completed on an earlier day, so no credit)
+    Scene 1: INT. KITCHEN - DAY
+      Shot 5/8.
+
+    """
+  expect_run(files, "--preview", CommandResult { stdout })
+}
+
+test "an omitted scene is an added one, and an added scene earns from its revision on"
+    with scenarios {
+  files = [
+    ("notes/2027-01-04.csv", "scene,pages,complete\n3,1 0/8,no\n5,4/8,no\n"),
+    ("notes/2027-01-05.csv", "scene,pages,complete\n2,4/8,yes\n"),
+    ("notes/2027-01-06.csv", "scene,pages,complete\n3,2/8,no\n5,3/8,yes\n"),
+    ("revisions/2027-01-05.csv", "scene,pages,description\n3,OMITTED,\n5,1 2/8,EXT. BARN - DAY\n"),
+    ("revisions/2027-01-06.csv", "scene,pages,description\n"),
+  ]
+  stdout = """
+    Home
+    Daily progress report
+    Day 3, Wednesday 6 January 2027
+
+    PAGES
+    Today: 3/8
+    Before today: 4/8
+    Shot so far: 7/8
+    Remaining: 6 7/8
+    Script total: 7 6/8
+    The pages remaining include 7/8 not shot in completed scenes.
+
+    SCENES
+    Completed today: 1
+    Completed so far: 2 of 4
+
+    TODAY'S SCENES
+    Scene 5: EXT. BARN - DAY
+      Shot 3/8, credited 3/8. Complete, at 3/8 of 1 2/8.
+
+    ADDED SCENES (not in the breakdown, so no credit)
+    Scene 3
+      Shot 2/8. Not complete.
+
+    PICKUPS (completed on an earlier day, so no credit)
+    None
+
+    """
+  stderr = "dpr: scene 3 isn't in the breakdown, so it's listed as an added scene\n"
+  expect_run(files, "--preview", CommandResult { stdout, stderr })
+}
+
+test "scenes that are omitted and added again lose their credit and their descriptions"
+    with scenarios {
+  files = [
+    ("notes/2027-01-04.csv", "scene,pages,complete\n1,2 3/8,yes\n2,3/8,no\n"),
+    ("notes/2027-01-05.csv", "scene,pages,complete\n3,4/8,no\n"),
+    ("notes/2027-01-06.csv", "scene,pages,complete\n1,2 3/8,yes\n2,2/8,no\n"),
+    ("revisions/2027-01-05.csv", "scene,pages,description\n1,omit,\n2,omit,\n"),
+    (
+      "revisions/2027-01-06.csv",
+      "scene,pages,description\n1,2 3/8,\n2,4/8,EXT. PORCH - DUSK\n4,3 5/8,EXT. HIGHWAY - DAWN\n",
+    ),
+  ]
+  stdout = """
+    Home
+    Daily progress report
+    Day 3, Wednesday 6 January 2027
+
+    PAGES
+    Today: 2/8
+    Before today: 4/8
+    Shot so far: 6/8
+    Remaining: 7 2/8
+    Script total: 8 0/8
+    The pages remaining include 2 3/8 not shot in completed scenes.
+
+    SCENES
+    Completed today: 0
+    Completed so far: 1 of 4
+
+    SCRIPT REVISIONS
+    Script was 5 1/8, plus 2 7/8, less 0/8, now 8 0/8.
+    Scene 1
+      Added on 2027-01-06, at 2 3/8.
+    Scene 2: EXT. PORCH - DUSK
+      Added on 2027-01-06, at 4/8.
+    Scene 4: EXT. HIGHWAY - DAWN
+      Revised on 2027-01-06, from 3 5/8 to 3 5/8.
+
+    TODAY'S SCENES
+    Scene 2: EXT. PORCH - DUSK
+      Shot 2/8, credited 2/8. Not complete, at 2/8 of 4/8.
+
+    ADDED SCENES (not in the breakdown, so no credit)
+    None
+
+    PICKUPS (completed on an earlier day, so no credit)
+    Scene 1
+      Shot 2 3/8.
+
+    """
+  expect_run(files, "--preview", CommandResult { stdout })
+}
+
+test "the first day's report has every revision so far" with scenarios {
+  files = [
+    ("notes/2027-01-04.csv", "scene,pages,complete\n3,1 4/8,yes\n"),
+    ("revisions/2026-12-20.csv", "scene,pages,description\n3,1 0/8,\n"),
+    ("revisions/2027-01-04.csv", "scene,pages,description\n2,0/8,\n"),
+  ]
+  stdout = """
+    Home
+    Daily progress report
+    Day 1, Monday 4 January 2027
+
+    PAGES
+    Today: 1 0/8
+    Before today: 0/8
+    Shot so far: 1 0/8
+    Remaining: 6 0/8
+    Script total: 7 0/8
+
+    SCENES
+    Completed today: 1
+    Completed so far: 1 of 4
+
+    SCRIPT REVISIONS
+    Script was 8 0/8, plus 0/8, less 1 0/8, now 7 0/8.
+    Scene 3: INT. TRUCK - DAY
+      Revised on 2026-12-20, from 1 4/8 to 1 0/8.
+    Scene 2: EXT. PORCH - DAY
+      Revised on 2027-01-04, from 4/8 to 0/8.
+
+    TODAY'S SCENES
+    Scene 3: INT. TRUCK - DAY
+      Shot 1 4/8, credited 1 0/8. Complete, at 1 0/8 of 1 0/8.
+
+    ADDED SCENES (not in the breakdown, so no credit)
+    None
+
+    PICKUPS (completed on an earlier day, so no credit)
+    None
+
+    """
+  expect_run(files, "--preview", CommandResult { stdout })
+}
+
+test "a scene can't be omitted twice" with scenarios {
+  files = [
+    ("notes/2027-01-04.csv", "scene,pages,complete\n1,2 3/8,yes\n2,3/8,no\n"),
+    ("notes/2027-01-05.csv", "scene,pages,complete\n2,3/8,yes\n2A,5/8,yes\n1,1/8,yes\n"),
+    ("revisions/2027-01-03.csv", "scene,pages,description\n3,omit,\n"),
+    ("revisions/2027-01-05.csv", "scene,pages,description\n4,1 0/8,\n3,omit,\n"),
+  ]
+  message = "film/revisions/2027-01-05.csv: line 3: "
+    + "this scene can't be omitted, since the script doesn't have it at this date"
+  expect_run(files, "--preview", refusal(message))
+}
+
+test "a revision from before the shoot that's only in iCloud stops the report" with scenarios {
+  files = [
+    ("notes/2027-01-04.csv", "scene,pages,complete\n1,2 3/8,yes\n2,3/8,no\n"),
+    ("notes/2027-01-05.csv", "scene,pages,complete\n2,3/8,yes\n2A,5/8,yes\n1,1/8,yes\n"),
+    ("revisions/.2027-01-03.csv.icloud", "placeholder\n"),
+  ]
+  message = "film/revisions: "
+    + "download the revision for 2027-01-03, which iCloud has taken off this disk"
+  expect_run(files, "--preview", refusal(message))
+}
