@@ -229,7 +229,7 @@ fn revisions_folder(shoot: Path) -> Path { "{shoot}/revisions" }
 
 fn dated_file(folder: Path, date: time.Date) -> Path { "{folder}/{date}.csv" }
 
-// Says whether saving to this path would overwrite one of the shoot's files, or add to its notes.
+// Says whether saving to this path would overwrite one of the shoot's files, or add to its folders.
 pub fn is_input(shoot: Path, path: Path) -> Bool {
   if io.stat(path)?.kind is some(:pipe | :socket) { return false }
 
@@ -237,6 +237,7 @@ pub fn is_input(shoot: Path, path: Path) -> Bool {
   io.is_same_file(path, "{shoot}/production.txt")
     or io.is_same_file(path, "{shoot}/breakdown.csv")
     or io.is_within(file_details.resolve_link(path), notes_folder(shoot))
+    or io.is_within(file_details.resolve_link(path), revisions_folder(shoot))
 }
 
 // A misnamed file is refused, since passing over it would leave its pages out of the totals.

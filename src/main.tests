@@ -410,6 +410,19 @@ test "the email never replaces an input" with scenarios {
   })
 }
 
+test "the email is never saved in revisions/, even before there is one" with scenarios {
+  name = each("revisions", "revisions/2027-01-05.csv", "revisions/day.eml")
+  has_revisions = each(false, true)
+  with_shoot(() => {
+    if has_revisions { write_revision("2027-01-05", "2,omit") }
+    before = read_file("film/{name}")
+    expect run_command("film --out film/{name}")
+      == refusal("film/{name}: --out can't be among the files that are read")
+    expect read_file("film/{name}") == before
+    expect run_command("film --out film/revisions.eml") == CommandResult {}
+  })
+}
+
 test "a file that can't be saved is reported" with scenarios {
   with_shoot(() => {
     expect run_command("film --out nowhere/day.eml")

@@ -108,6 +108,19 @@ ln -s film/notes/2027-01-05.csv tomorrow
 expect_exit 2 "$PROGRAM" film --out tomorrow
 [ "$(ls film/notes)" = 2027-01-04.csv ]
 
+# So may one into revisions/.
+mkdir film/revisions
+ln -s film/revisions/2027-01-05.csv rewrite
+expect_exit 2 "$PROGRAM" film --out rewrite
+[ -z "$(ls film/revisions)" ]
+rmdir film/revisions
+
+# A broken link isn't taken for a shoot with no revisions.
+ln -s moved film/revisions
+expect_exit 2 "$PROGRAM" film
+expect_text err film/revisions
+rm film/revisions
+
 # A pipe is no input. This is how a shell passes --out >(sendmail -t -i).
 "$PROGRAM" film --out /dev/fd/3 3>&1 > /dev/null | cat > piped
 expect_text piped 'Shot so far: 2 3/8'
