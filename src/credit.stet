@@ -84,18 +84,30 @@ spec fn credit_after(number: Str, breakdown: Script, history: [Event]) -> Int {
   )
 }
 
+spec fn Ledger.follows(self, breakdown: Script, history: [Event]) -> Bool {
+  every number: Text {
+    @credit(number) == credit_after(number, breakdown, history)
+      and @script.scenes.get(number)?.length == length_after(number, breakdown, history)
+      and @is_completed(number) == was_completed(number, history)
+  }
+}
+
 // Returns the ledger on the morning after this history.
 pub fn replay(take breakdown: Script, history: [Event]) -> Ledger {
-  claim if succeeds {
-    every number: Text {
-      result.credit(number) == credit_after(number, old breakdown, history)
-        and result.script.scenes.get(number)?.length == length_after(number, old breakdown, history)
-        and result.is_completed(number) == was_completed(number, history)
-    }
+  claim if succeeds { result.follows(old breakdown, history) }
+
+  // A shoot with no revisions is never refused, and has none to report.
+  claim if every event in history { event is :day(_) } {
+    succeeds and result.revised.rows.is_empty() and identical(result.script, old breakdown)
   }
 
   var ledger = Ledger { revised: Revised { was: breakdown.length }, script: breakdown }
-  for event in history {
+  for at, event in history {
+    invariant ledger.follows(old breakdown, history[..at])
+    invariant if every earlier in history[..at] { earlier is :day(_) } {
+      ledger.revised.rows.is_empty() and identical(ledger.script, old breakdown)
+    }
+
     match event {
       :revision(revision) => ledger.revise(revision)
       :day(day) => ledger.close_day(day)
@@ -161,9 +173,58 @@ pub fn Ledger.earns(self, number: Str, shot: Eighths) -> Eighths {
   min(shot, @script.length_of(number) - @credit(number))
 }
 
+// Says whether a scene is as this change leaves it, or as it was if there's no change.
+spec fn is_changed(before: Ledger, after: Ledger, number: Str, change: Change?) -> Bool {
+  if change is some(row) {
+    after.script.scenes.get(number)?.length == row.length
+      and after.credit(number) == min(before.credit(number), row.length else 0)
+  } else {
+    after.script.scenes.get(number) == before.script.scenes.get(number)
+      and after.credit(number) == before.credit(number)
+  }
+}
+
+spec fn listed(revised: Revised) -> [SceneNumber] { revised.rows.map(row => row.number) }
+
 fn Ledger.revise(edit self, revision: Revision) {
+  claim if succeeds {
+    every number: Text {
+      is_changed(old self, self, number, revision.changes.get(number))
+    }
+  }
+
+  // The report gets one row for each of the revision's, in the same order.
+  claim if succeeds {
+    listed(@revised) == listed(old @revised) + revision.changes.keys()
+  }
+
+  // It leaves alone what earlier days reported.
+  claim @before_today == old @before_today and @revised.was == old @revised.was
+  claim identical(@completed, old @completed)
+
+  // It never omits a scene that isn't there, or leaves an empty script.
+  claim if succeeds {
+    not @script.scenes.is_empty() and every number, change in revision.changes {
+      change.length is not none or (old @script).scenes.has(number)
+    }
+  }
+
   date = revision.date
   for number, change in revision.changes {
+    invariant every other, row in revision.changes {
+      _rest.has(other) or row.length is not none or (old @script).scenes.has(other)
+    }
+
+    invariant listed(@revised) + _rest.keys() == listed(old @revised) + revision.changes.keys()
+    invariant every other: Text {
+      is_changed(
+        old self,
+        self,
+        other,
+        if _rest.has(other) { none } else { revision.changes.get(other) },
+      )
+    }
+
     @change_scene(date, number, change) catch problem {
       fail BadRevision { date, mistake: Mistake { line: change.line, message: problem.message } }
     }
@@ -180,6 +241,25 @@ fn Ledger.revise(edit self, revision: Revision) {
 
 fn Ledger.change_scene(edit self, date: time.Date, number: Str, change: Change) {
   proved require not shoot.names_a_total(number)
+  claim if succeeds {
+    is_changed(old self, self, number, change)
+      and (change.length is not none or (old @script).scenes.has(number))
+      and every other: Text { other == number or is_changed(old self, self, other, none) }
+  }
+
+  claim @before_today == old @before_today and @revised.was == old @revised.was
+  claim identical(@completed, old @completed)
+
+  // It adds one row for the report, which says just what happened to the scene.
+  claim if succeeds {
+    @revised.rows.last() is some(row)
+      and @revised.rows == old @revised.rows + [row]
+      and row.date == date
+      and row.number == number
+      and row.was == (old @script).scenes.get(number)?.length
+      and row.now == change.length
+      and row.taken_back == (old self).credit(number) - @credit(number)
+  }
 
   scene = @script.scenes.get(number)
   if scene is none and change.length is none { fail Problem.not_in_script }
@@ -212,9 +292,38 @@ fn RevisedScene.growth(self) -> Int { (@now else 0) - (@was else 0) }
 
 // Moves on to the next morning.
 fn Ledger.close_day(edit self, today: Day) {
+  claim every number: Text {
+    @credit(number) == credit_tonight(old self, today, number)
+      and @is_completed(number) == ((old self).is_completed(number) or today.completes(number))
+  }
+
+  // The next report starts from the figures that this day's report gave.
+  claim @before_today == (old self).totals(today).so_far
+  claim identical(@script, old @script) and @revised == Revised { was: @script.length }
+
   @before_today -= @revised.taken_back
   @revised = Revised { was: @script.length }
-  for number, note in today.notes { @record(number, note) }
+  for number, note in today.notes {
+    invariant identical(@script, old @script) and @revised == Revised { was: @script.length }
+    invariant every other: Text {
+      if _rest.has(other) {
+        @credit(other) == (old self).credit(other)
+          and @is_completed(other) == (old self).is_completed(other)
+      } else {
+        @credit(other) == credit_tonight(old self, today, other)
+          and @is_completed(other) == ((old self).is_completed(other) or today.completes(other))
+      }
+    }
+
+    @record(number, note)
+  }
+
+  proof credits_add_up(self)
+  proof sum_same(
+    @script.scenes.entry_list(),
+    entry => @credit(entry.key),
+    entry => credit_tonight(old self, today, entry.key),
+  )
 }
 
 fn Ledger.record(edit self, number: Str, note: Note) {
@@ -222,6 +331,20 @@ fn Ledger.record(edit self, number: Str, note: Note) {
   @credits.get_or_insert(number, 0) += earned
   @before_today += earned
   if note.is_complete { @completed.add(number) }
+}
+
+// All of the credit is in the script's scenes.
+proof fn credits_add_up(ledger: Ledger) {
+  claim ledger.credits.values().sum()
+    == ledger.script.scenes.entry_list().sum(entry => ledger.credit(entry.key))
+
+  sum_by_rows_or_columns(
+    ledger.credits.entry_list(),
+    ledger.script.scenes.entry_list(),
+    (held, entry) => if held.key == entry.key { held.value } else { 0 },
+    held => held.value,
+    entry => ledger.credit(entry.key),
+  )
 }
 
 pub spec fn earned_today(ledger: Ledger, today: Day, number: Str) -> Int {
@@ -233,15 +356,18 @@ spec fn credit_tonight(ledger: Ledger, today: Day, number: Str) -> Int {
   ledger.credit(number) + earned_today(ledger, today, number)
 }
 
-// What the scenes that any day marked as complete still lack of their lengths.
+// What a scene still lacks of its length, if any day marked it as complete.
+spec fn left_in(ledger: Ledger, today: Day, number: Str, length: Eighths) -> Int {
+  if ledger.is_completed(number) or today.completes(number) {
+    length - credit_tonight(ledger, today, number)
+  } else {
+    0
+  }
+}
+
 spec fn shortfall(ledger: Ledger, today: Day) -> Int {
-  ledger.script.scenes.entry_list().sum(entry => {
-    if ledger.is_completed(entry.key) or today.completes(entry.key) {
-      entry.value.length - credit_tonight(ledger, today, entry.key)
-    } else {
-      0
-    }
-  })
+  ledger.script.scenes.entry_list()
+    .sum(entry => left_in(ledger, today, entry.key, entry.value.length))
 }
 
 pub fn Ledger.totals(self, today: Day) -> Totals {
@@ -256,6 +382,7 @@ pub fn Ledger.totals(self, today: Day) -> Totals {
   claim result.left_in_completed == shortfall(self, today)
   claim result.left_in_completed <= result.remaining
 
+  proof credits_add_up(self)
   var totals = Totals {
     before_today: @before_today,
     taken_back: @revised.taken_back,
@@ -266,6 +393,12 @@ pub fn Ledger.totals(self, today: Day) -> Totals {
   }
 
   for number, scene in @script.scenes {
+    invariant totals.so_far + _rest.entry_list().sum(entry => @credit(entry.key))
+      == @before_today - @revised.taken_back + totals.today
+    invariant totals.left_in_completed
+        + _rest.entry_list().sum(entry => left_in(self, today, entry.key, entry.value.length))
+      == shortfall(self, today)
+
     earned = @earns(number, today.shot(number))
     so_far = @credit(number) + earned
     totals.today += earned

@@ -29,14 +29,11 @@ pub fn Report.body(self) -> Text {
   }
 
   date = zone.format("%A %-d %B %Y", @date.start_of_day())
-  var parts: List<Text> = [
-    "{@title}\nDaily progress report\nDay {@day_number}, {date}\n",
-    @page_totals(),
-    @scene_totals(),
-  ]
-  if not @ledger.revised.rows.is_empty() { parts.push(@revisions()) }
-  for section in Section.all { parts.push(@listing(section)) }
-  parts.join("\n")
+  var text = "{@title}\nDaily progress report\nDay {@day_number}, {date}\n"
+  text.add("\n{@page_totals()}\n{@scene_totals()}")
+  if not @ledger.revised.rows.is_empty() { text.add("\n{@revisions()}") }
+  for section in Section.all { text.add("\n{@listing(section)}") }
+  text
 }
 
 spec fn belongs_in(report: Report, section: Section, number: Str) -> Bool {
