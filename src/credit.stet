@@ -55,6 +55,10 @@ spec fn shot_in(event: Event, number: Str) -> Int {
   if event is :day(day) { day.shot(number) } else { 0 }
 }
 
+spec fn revises(event: Event, number: Str) -> Bool {
+  event is :revision(revision) and revision.changes.has(number)
+}
+
 spec fn was_completed(number: Str, history: [Event]) -> Bool {
   any event in history { event is :day(day) and day.completes(number) }
 }
@@ -84,6 +88,12 @@ spec fn credit_after(number: Str, breakdown: Script, history: [Event]) -> Int {
   )
 }
 
+// The scene of each row in the revisions since the latest day.
+spec fn newly_revised(history: [Event]) -> [SceneNumber] {
+  some(:revision(revision)) = history.last() else return []
+  newly_revised(history[..history.size - 1]) + revision.changes.keys()
+}
+
 spec fn Ledger.follows(self, breakdown: Script, history: [Event]) -> Bool {
   every number: Text {
     @credit(number) == credit_after(number, breakdown, history)
@@ -95,6 +105,7 @@ spec fn Ledger.follows(self, breakdown: Script, history: [Event]) -> Bool {
 // Returns the ledger on the morning after this history.
 pub fn replay(take breakdown: Script, history: [Event]) -> Ledger {
   claim if succeeds { result.follows(old breakdown, history) }
+  claim if succeeds { listed(result.revised) == newly_revised(history) }
 
   // A shoot with no revisions is never refused, and has none to report.
   claim if every event in history { event is :day(_) } {
@@ -104,6 +115,7 @@ pub fn replay(take breakdown: Script, history: [Event]) -> Ledger {
   var ledger = Ledger { revised: Revised { was: breakdown.length }, script: breakdown }
   for at, event in history {
     invariant ledger.follows(old breakdown, history[..at])
+    invariant listed(ledger.revised) == newly_revised(history[..at])
     invariant if every earlier in history[..at] { earlier is :day(_) } {
       ledger.revised.rows.is_empty() and identical(ledger.script, old breakdown)
     }
@@ -129,10 +141,7 @@ spec fn shot_while_open(number: Str, history: [Event]) -> Int {
 
 // A scene that no revision names earns just what was shot while it was open, up to its length.
 pub proof fn unrevised_scenes_lose_nothing(number: Str, breakdown: Script, history: [Event]) {
-  require every event in history {
-    not (event is :revision(revision) and revision.changes.has(number))
-  }
-
+  require every event in history { not revises(event, number) }
   claim credit_after(number, breakdown, history)
     == min(shot_while_open(number, history), breakdown.length_of(number))
 }
@@ -146,6 +155,11 @@ pub proof fn completed_scenes_earn_no_more(
 ) {
   require cut <= history.size, was_completed(number, history[..cut])
   claim credit_after(number, breakdown, history) <= credit_after(number, breakdown, history[..cut])
+
+  // It stays as it was, unless a revision names the scene.
+  claim if every event in history[cut..] { not revises(event, number) } {
+    credit_after(number, breakdown, history) == credit_after(number, breakdown, history[..cut])
+  }
 }
 
 // No run of revisions gives credit, whatever was shot or taken back before it.
@@ -241,6 +255,7 @@ fn Ledger.revise(edit self, revision: Revision) {
 
 fn Ledger.change_scene(edit self, date: time.Date, number: Str, change: Change) {
   proved require not shoot.names_a_total(number)
+  claim never panics
   claim if succeeds {
     is_changed(old self, self, number, change)
       and (change.length is not none or (old @script).scenes.has(number))
@@ -327,10 +342,28 @@ fn Ledger.close_day(edit self, today: Day) {
 }
 
 fn Ledger.record(edit self, number: Str, note: Note) {
+  proved require @revised.taken_back == 0
+  claim never panics
+
   earned = @earns(number, note.shot)
+  proof credits_fit(self, number)
   @credits.get_or_insert(number, 0) += earned
   @before_today += earned
   if note.is_complete { @completed.add(number) }
+}
+
+// The credit so far leaves room in the script's total for all that a scene has yet to earn.
+proof fn credits_fit(ledger: Ledger, number: Str) {
+  claim ledger.credits.values().sum() + ledger.script.length_of(number) - ledger.credit(number)
+    <= ledger.script.length
+
+  credits_add_up(ledger)
+  spec entries = ledger.script.scenes.entry_list()
+  sum_le(
+    entries,
+    entry => if entry.key == number { entry.value.length } else { ledger.credit(entry.key) },
+    entry => entry.value.length,
+  )
 }
 
 // All of the credit is in the script's scenes.
