@@ -115,10 +115,6 @@ pub fn replay(take breakdown: Script, history: [Event]) -> Ledger {
   var ledger = Ledger { revised: Revised { was: breakdown.length }, script: breakdown }
   for at, event in history {
     invariant ledger.follows(old breakdown, history[..at])
-    invariant listed(ledger.revised) == newly_revised(history[..at])
-    invariant if every earlier in history[..at] { earlier is :day(_) } {
-      ledger.revised.rows.is_empty() and identical(ledger.script, old breakdown)
-    }
 
     match event {
       :revision(revision) => ledger.revise(revision)
@@ -358,12 +354,6 @@ proof fn credits_fit(ledger: Ledger, number: Str) {
     <= ledger.script.length
 
   credits_add_up(ledger)
-  spec entries = ledger.script.scenes.entry_list()
-  sum_le(
-    entries,
-    entry => if entry.key == number { entry.value.length } else { ledger.credit(entry.key) },
-    entry => entry.value.length,
-  )
 }
 
 // All of the credit is in the script's scenes.

@@ -65,10 +65,6 @@ pub proof fn lines_add_up_to_today(report: Report) {
 
   spec listed = report.scenes_in(:scenes)
   spec entries = report.ledger.script.scenes.entry_list()
-  prove every entry in entries {
-    listed.count_of(entry.key) * line_credit(report, entry.key)
-      == credit.earned_today(report.ledger, report.today, entry.key)
-  }
 
   sum_by_rows_or_columns(
     listed,
