@@ -2,7 +2,7 @@
 
 Turns a film shoot's scene notes into the daily progress report, and writes it as an email to the
 producers. The report totals the pages for the day, the shoot so far and what remains, and lists the
-day's scenes, added scenes and pickups.
+day's scenes, added scenes and pickups, and any revisions to the script.
 
     stet build -o tmp/dpr
 
@@ -47,10 +47,26 @@ If iCloud has taken a day's file off the disk, and left `.2027-01-04.csv.icloud`
 command stops and tells you to download it, unless `--date` asks for an earlier day. A day whose
 file was simply deleted looks like a day off, and its pages drop out of the totals.
 
-Either sheet may have a `pages` column (`2 3/8`, `3/8` or `2`) or an `eighths` column (`19`). Use
+**revisions/2027-01-05.csv** changes the script from the start of that date, which needn't be a
+shooting day. The folder is optional. Once shooting has begun, add a revision and leave the
+breakdown alone, since editing it would change the days that were already reported.
+
+    scene,pages,description
+    1,omit
+    4,3 0/8
+    2A,5/8,INT. HALL - DAY
+
+A row gives a scene's new length, and adds the scene if the script lacks it. `omit` or `omitted`
+removes it. An empty description keeps the scene's own. A scene that's cut to less than its credit
+loses the excess, and an omitted one loses all of it, which the report shows as *taken back*. Adding
+or lengthening a scene credits nothing that was shot earlier, and a completed scene stays completed.
+Each report lists the revisions since the previous day with notes, and doesn't read later ones. One
+up to its date that's only in iCloud stops it, as a day's notes do.
+
+Any sheet may have a `pages` column (`2 3/8`, `3/8` or `2`) or an `eighths` column (`19`). Use
 eighths if your spreadsheet turns 3/8 into a date.
 
-Leave sums out of both sheets. A row whose scene has "total" in it, in any case, is refused as a
+Leave sums out of all the sheets. A row whose scene has "total" in it, in any case, is refused as a
 mistake, but a sum under another name, such as "All", is still read as a scene.
 
 Two stray quotes, such as ditto marks, make one cell of the rows between them, so a cell of several
@@ -59,8 +75,8 @@ a list of cast numbers in the breakdown, which you can put on one line. And it c
 row that has a mistake of its own.
 
 A *pickup* is a scene that was completed on an earlier day, and an *added scene* is one that isn't
-in the breakdown. Neither earns credit. Marking a scene complete doesn't credit pages that weren't
-noted as shot.
+in the script as it stands that day. Neither earns credit. Marking a scene complete doesn't credit
+pages that weren't noted as shot.
 
 ## What's proved
 These hold whenever a report is made. That good files do get a report is only tested.
@@ -69,16 +85,30 @@ These hold whenever a report is made. That good files do get a report is only te
 in order of date, and no others. Its date is the one in `--date`, or else the latest. If one of
 those files can't be read, there's no report. No day that has an iCloud placeholder is left out,
 unless `--date` asks for an earlier day. The proof starts from the folder's listing and from what
-the sheet reader makes of each file. The script is what it makes of the breakdown.
+the sheet reader makes of each file. The script starts as what it makes of the breakdown.
 
-**The scenes.** Neither the script nor any day has a scene that the check for "total" would refuse.
+**The revisions.** In the same way, the report is worked out from each file in revisions/ that's
+named for a date up to its own, and from no later one. Each applies after the notes of earlier dates
+and before those of its own. None up to that date that has an iCloud placeholder is left out. No
+revision is accepted that omits a scene the script doesn't have, or that leaves it with no scenes.
+
+**The scenes.** No script, revision or day has a scene that the check for "total" would refuse.
 That the check finds the word in any case, and that its row stops the report, is only tested.
 
-**The credit,** for any breakdown and any days of notes:
-- A scene is credited with exactly what was shot of it through the day it was first completed, up to
-  its length. So it never gets more than its length or than was shot, and earns nothing afterward.
-- The pages so far are the sum of the scenes' credit. With the pages remaining they make the script's
-  total, and the earlier days and today add up to them. Those sums can't overflow.
+**The credit,** for any breakdown, revisions and days of notes:
+- Each day, a scene earns exactly what was shot of it, up to its length that day, unless it was
+  completed on an earlier day. A revision takes back exactly the credit beyond the new length, which
+  is all of it for an omitted scene.
+- So a scene never has more than its revised length or than was shot, no revision gives credit, and
+  a completed scene earns no more. One that no revision names has exactly what was shot of it
+  through the day it was first completed, up to its length.
+- The pages so far are the sum of the scenes' credit. With the pages remaining they make the revised
+  total. Before today, less what was taken back, plus today, adds up to them. Those sums can't
+  overflow.
+- The end of a day makes its pages so far the next "Before today", and its total the next "Script
+  was". A revision changes neither.
+- What the script was, plus the rows' increases, less their decreases, is what it is now. What was
+  taken back is the sum of what the rows took.
 - The pages left in completed scenes are what those scenes lack of their lengths, and are never more
   than the pages remaining.
 
@@ -86,6 +116,8 @@ That the check finds the word in any case, and that its row stops the report, is
 - Each of the day's scenes has one entry, in the right one of the three lists, and no other scene
   has one.
 - The credit on the lines of today's scenes adds up to the day's total.
+- Each row of the revisions since the previous day has one entry, in order, and no other row has
+  one. With no such rows, there's no section for them.
 - Each page total is printed beside its own label.
 - A count is worded as its whole pages and zero to seven eighths, or under a page as the fraction.
 
@@ -105,18 +137,19 @@ That the check finds the word in any case, and that its row stops the report, is
 - The email is from the sender and to all of the producers that were read from production.txt.
 
 ## What's only tested
-- Forming the files' paths, reading a sheet's rows and page counts, noticing stray quotes, and
-  reading production.txt.
+- Forming the files' paths, reading a sheet's rows, page counts and "omit", noticing stray quotes,
+  and reading production.txt.
 - The rest of the wording: the subject and heading, the counts of completed scenes, descriptions,
-  remarks, a scene's status and credit so far, and the lines of added scenes and pickups. Whole
-  reports are compared with a simple model on generated shoots.
+  remarks, a scene's status and credit so far, and the lines of added scenes, pickups and revisions.
+  Whole reports are compared with a simple model on generated shoots, with and without revisions.
+- That a later revision, even one with a mistake, doesn't stop an earlier day's report.
 - Starting the editor, tidying what it saved, and that a save in Latin-1 or UTF-16 is noticed.
 - Printing the warnings and the messages, such as the one that says which day to download.
 - Telling a real edit from a draft that was only saved again.
 - That the email decodes to the draft, and reaches its file whole. A separate mail reader decodes
   edited emails, with accents, very long lines, lone dots and generated text, and all of the subject
   and text is compared with what the editor saved.
-- Telling whether `--out` is one of the inputs, or standard output.
+- Telling whether `--out` is one of the inputs, is in notes/ or revisions/, or is standard output.
 
 The mail library checks the names and the subject on every run, and the command would stop if one
 weren't valid. Sending the email from a mail program is untested.
