@@ -16,7 +16,7 @@ None.
 7. Each of the day's scenes is listed once, and the credit on their lines adds up to the day's total.
 8. No row with "total" in its scene is ever counted as a scene.
 9. No report is made that leaves out a day whose iCloud placeholder is in notes/, unless `--date`
-   asks for an earlier day. Nor does one leave out a revision up to its date that has a placeholder.
+   asks for an earlier day. Nor does one leave out a revision up to its date that has one.
 10. A revision never changes the report of a day before its date.
 11. No revision gives credit, whether for pages shot earlier or for credit that was taken back.
 

@@ -147,9 +147,8 @@ fn expect_model(breakdown_lengths: [Count; 3], days: [WorkDay]) {
         scene = row.scene
         can_omit = in_script[scene] and in_script.count(is_in => is_in) > 1
         if (row.length is none and not can_omit) or not named.add(scene) { continue }
-        sheet.add(
-          "{scene},{row.length.map(length => in_pages(length)) else "omit"},{row.description.text}\n"
-        )
+        typed = row.length.map(length => in_pages(length)) else "omit"
+        sheet.add("{scene},{typed},{row.description.text}\n")
 
         from = in_pages(lengths[scene])
         var taken = 0

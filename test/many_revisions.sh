@@ -9,8 +9,8 @@ awk 'BEGIN {
   print "scene,eighths" > "film/breakdown.csv"
   for (scene = 0; scene < 20000; scene++) print scene ",11" > "film/breakdown.csv"
 
-  # Each day completes 50 scenes. The next morning, 25 of them are cut to a page, 25 are omitted, and
-  # 50 new ones are added. But the last revision cuts every scene of the breakdown to 4/8.
+  # Each day completes 50 scenes. The next morning, 25 of them are cut to a page, 25 are omitted,
+  # and 50 new ones are added. But the last revision cuts every scene of the breakdown to 4/8.
   for (day = 0; day < 336; day++) {
     name = sprintf("2027-%02d-%02d.csv", day / 28 + 1, day % 28 + 1)
     file = "film/notes/" name
@@ -32,8 +32,9 @@ awk 'BEGIN {
 
 "$PROGRAM" film --preview --out day.txt
 
-# Before the last revision, 8,350 scenes have 8 eighths of credit, 50 have 11, and 8,350 are omitted.
-# It leaves those 8,400 with 4 each, and brings the omitted ones back, completed and with no credit.
+# Before the last revision, 8,350 scenes have 8 eighths of credit, 50 have 11, and 8,350 are
+# omitted. It leaves those 8,400 with 4 each, and brings the omitted ones back, completed and with
+# no credit.
 for line in 'Today: 25 0/8' 'Before today: 8418 6/8' 'Taken back by revisions: 4218 6/8' \
   'Shot so far: 4225 0/8' 'Remaining: 7862 4/8' 'Completed so far: 16800 of 36700' \
   'The pages remaining include 4175 0/8 not shot in completed scenes.' \
