@@ -19,13 +19,16 @@ None.
    asks for an earlier day. Nor does one leave out a revision up to its date that has one.
 10. A revision never changes the report of a day before its date.
 11. No revision gives credit, whether for pages shot earlier or for credit that was taken back.
+12. A part's pages count once, for one scene, and never take it beyond its length.
+13. A part never completes its scene.
+14. A shoot whose notes have no parts gets the same reports as it did before there were parts.
 
 ## Other rules
 - Completing a scene credits only the pages noted as shot. A scene that's completed 3/8 short leaves
   those 3/8 in the pages remaining, and the report says so.
 - Added scenes and pickups are worked out from the notes, and earn nothing. A pickup was completed
-  on an earlier day. An added scene is any other that the script doesn't have that day, and it
-  leaves the script's total alone.
+  on an earlier day. An added scene is any other that the script doesn't have that day, unless it's
+  a part, and it leaves the script's total alone.
 - The email is written and never sent.
 - A count of whole pages reads "2 0/8", and a count of zero reads "0/8".
 - With no `--date`, the report is for the latest day that has notes, whatever the clock says.
@@ -37,8 +40,17 @@ None.
   file, as other hidden files are. If several days need downloading, the message gives the earliest.
 - A mistake in the notes or the revision of that day or an earlier one stops the report. Later ones
   aren't read.
-- Several notes on one scene in a day are listed as one. Their pages add up, and the scene is
-  complete if any of them says so. A later day's "no" doesn't reopen it.
+- Several notes on one scene and its parts in a day are listed as one, where the first of them is,
+  with their remarks in the order of the rows. Their pages add up, and a row that takes them past
+  2^63 - 1 eighths is refused. The scene is complete if any note on its plain number says so. A
+  later day's "no" doesn't reopen it.
+- In the notes, a part is a scene's number, "pt" in any case and perhaps the digits 0 to 9, with or
+  without a space before either. The script of that day has to have the scene, and not the whole
+  name. So beside a breakdown's own 4pt, "4 pt" and 4pt2 are parts of 4, and 4ptpt is a part of 4pt.
+- A part's digits mean nothing. One that said "yes" still earns if it's noted on a later day.
+- A part of a scene that was completed on an earlier day is a pickup of that scene.
+- A part's "yes" on the report's day gets one warning for its scene, even for a pickup, unless that
+  day's notes also say "yes" for the plain number. These come after the added scenes' warnings.
 - Scene numbers ignore case and the spaces around them, and are otherwise exact, so 07 isn't 7.
   Each of the day's added scenes gets a warning, in case it's a slip.
 - Each day is credited against the breakdown with the revisions up to that day. Editing the
