@@ -52,7 +52,7 @@ pub data Totals {
 }
 
 spec fn shot_in(event: Event, number: Str) -> Int {
-  if event is :day(day) { day.shot(number) } else { 0 }
+  if event is :day(notes) { notes.shot(number) } else { 0 }
 }
 
 spec fn revises(event: Event, number: Str) -> Bool {
@@ -60,7 +60,7 @@ spec fn revises(event: Event, number: Str) -> Bool {
 }
 
 spec fn was_completed(number: Str, history: [Event]) -> Bool {
-  any event in history { event is :day(day) and day.completes(number) }
+  any event in history { event is :day(notes) and notes.completes(number) }
 }
 
 // A scene's length after this history, or none if the script doesn't have it then.
@@ -107,9 +107,15 @@ pub fn replay(take breakdown: Script, history: [Event]) -> Ledger {
   claim if succeeds { result.follows(old breakdown, history) }
   claim if succeeds { listed(result.revised) == newly_revised(history) }
 
-  // A shoot with no revisions is never refused, and has none to report.
+  // A shoot with no revisions has none to report, and is refused only for too many pages in a day.
   claim if every event in history { event is :day(_) } {
-    succeeds and result.revised.rows.is_empty() and identical(result.script, old breakdown)
+    if succeeds {
+      result.revised.rows.is_empty() and identical(result.script, old breakdown)
+    } else {
+      any event in history {
+        event is :day(notes) and any number: Text { notes.shot(number) > Int.max_value() }
+      }
+    }
   }
 
   var ledger = Ledger { revised: Revised { was: breakdown.length }, script: breakdown }
@@ -118,7 +124,7 @@ pub fn replay(take breakdown: Script, history: [Event]) -> Ledger {
 
     match event {
       :revision(revision) => ledger.revise(revision)
-      :day(day) => ledger.close_day(day)
+      :day(notes) => ledger.close_day(notes.by_scene())
     }
   }
 

@@ -1,12 +1,19 @@
-// Makes a day from notes of the form (scene, eighths shot, whether it was completed).
-fn day_of(notes: [(Str, Eighths, Bool)]) -> Day {
-  var day = Day.new()
-  for (number, shot, is_complete) in notes { day.add(number, Note { shot, is_complete }) }
-  day
+import ./shoot { NoteRow, Notes }
+
+const monday = time.Date.of(2027, 1, 4) else panic("that's a date")
+
+// Makes a day's notes from rows of the form (scene, eighths shot, whether it was completed).
+fn day_of(rows: [(Str, Eighths, Bool)]) -> Notes {
+  var notes = Notes.new(monday)
+  for at, (name, shot, is_complete) in rows {
+    notes.add(NoteRow { line: at + 2, name, note: Note { shot, is_complete } })
+  }
+
+  notes
 }
 
 // The credit of a scene of this length, after these days.
-fn credited(number: Str, length: Eighths, days: [Day]) -> Eighths {
+fn credited(number: Str, length: Eighths, days: [Notes]) -> Eighths {
   var script = Script.new()
   script.add(number, Scene { length })
   replay(script, days.map(day => Event.day(day))).credit(number)
@@ -38,7 +45,7 @@ test "the totals leave out pickups, added scenes and pages beyond a scene's leng
 
   first = day_of([("1", 16, true), ("2", 3, false)])
   second = day_of([("1", 3, true), ("2", 3, true), ("2A", 5, true)])
-  expect replay(script, [:day(first)]).totals(second) == Totals {
+  expect replay(script, [:day(first)]).totals(second.by_scene()) == Totals {
     before_today: 19,
     taken_back: 0,
     today: 1,
@@ -47,8 +54,6 @@ test "the totals leave out pickups, added scenes and pages beyond a scene's leng
     left_in_completed: 3,
   }
 }
-
-const monday = time.Date.of(2027, 1, 4) else panic("that's a date")
 
 // Makes a revision from rows of the form (scene, new length), where none omits the scene.
 fn revised(rows: [(Str, Eighths?)]) -> Event {
@@ -87,7 +92,7 @@ test "a scene that's omitted and added again is still completed, and has nothing
   ledger = ledger_after([worked([("1", 19, true)]), revised([("1", none)]), revised([("1", 8)])])
   expect ledger.script.scenes["1"] == Scene { length: 8, description: "" }
   expect ledger.revised.rows.map(row => row.description) == ["INT. KITCHEN", ""]
-  expect ledger.totals(day_of([("1", 8, false)])) == Totals {
+  expect ledger.totals(day_of([("1", 8, false)]).by_scene()) == Totals {
     before_today: 19,
     taken_back: 19,
     today: 0,

@@ -8,7 +8,7 @@ import ./input { Mistake }
 import ./production { Production }
 import ./report { Report }
 import ./sheets
-import ./shoot { Day, Event, Revision, Script }
+import ./shoot { BadNotes, Event, Notes, Revision, Script }
 
 pub data BadFile { message: Text }
 
@@ -42,7 +42,9 @@ pub fn read_report(shoot: Path, title: Str, wanted: time.Date?) -> Report {
       and last revisions_up_to(shoot, result.date) returned revised
       and last read_history(shoot, earlier, revised) returned history
       and earlier == dates[..dates.size - 1]
-      and last read_day(shoot, result.date) returned today
+      and last read_day(shoot, result.date) returned notes
+      and last Notes.by_scene(gathered) returned today
+      and identical(gathered, notes)
       and identical(result.today, today)
       and last read_script(shoot) returned script
       and last credit.replay(breakdown, replayed) returned ledger
@@ -58,11 +60,17 @@ pub fn read_report(shoot: Path, title: Str, wanted: time.Date?) -> Report {
   date = dates[dates.size - 1]
 
   history = read_history(shoot, dates[..dates.size - 1], revisions_up_to(shoot, date))
-  ledger = credit.replay(script, history) catch bad {
-    fail mistake_in(dated_file(revisions_folder(shoot), bad.date), bad.mistake)
+  ledger = credit.replay(script, history) catch e {
+    fail match e {
+      credit.BadRevision(bad) =>
+        mistake_in(dated_file(revisions_folder(shoot), bad.date), bad.mistake)
+      BadNotes(bad) => mistake_in_notes(shoot, bad)
+    }
   }
 
-  Report { title, date, day_number: dates.size, ledger, today: read_day(shoot, date) }
+  notes = read_day(shoot, date)
+  today = notes.by_scene() catch bad { fail mistake_in_notes(shoot, bad) }
+  Report { title, date, day_number: dates.size, ledger, today }
 }
 
 // Returns the days with notes, of which the last is the one to report on.
@@ -200,16 +208,16 @@ fn read_event(shoot: Path, file: DatedFile) -> Event {
   }
 }
 
-fn read_day(shoot: Path, date: time.Date) -> Day {
+fn read_day(shoot: Path, date: time.Date) -> Notes {
   // It's what the sheet reader makes of the whole of that date's file.
   claim if succeeds {
     last io.read_text(path, _) returned text
       and path == dated_file(notes_folder(shoot), date)
-      and last sheets.read_notes(text) returned day
+      and last sheets.read_notes(text, date) returned day
       and identical(result, day)
   }
 
-  read_file(dated_file(notes_folder(shoot), date), text => sheets.read_notes(text))
+  read_file(dated_file(notes_folder(shoot), date), text => sheets.read_notes(text, date))
 }
 
 fn read_revision(shoot: Path, date: time.Date) -> Revision {
@@ -300,6 +308,10 @@ fn read_file<T: Owned>(path: Path, parse: fn(Str) -> T fails Mistake) -> T {
   }
 
   parse(text) catch mistake { fail mistake_in(path, mistake) }
+}
+
+fn mistake_in_notes(shoot: Path, bad: BadNotes) -> BadFile {
+  mistake_in(dated_file(notes_folder(shoot), bad.date), bad.mistake)
 }
 
 fn mistake_in(path: Path, mistake: Mistake) -> BadFile {

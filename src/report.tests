@@ -17,14 +17,14 @@ fn report_from(script: Str, history: [Event], today: Str) -> Report {
     date: tuesday,
     day_number: history.count(event => event is :day(_)) + 1,
     ledger: credit.replay(sheets.read_breakdown(script), history),
-    today: sheets.read_notes(today),
+    today: sheets.read_notes(today, tuesday).by_scene(),
   }
 }
 
 // Each of `days` is the rows of one day's notes.
 fn report_of(days: [Str]) -> Report {
   notes = days.map(rows => "scene,pages,complete,remarks\n{rows}")
-  history = notes[..days.size - 1].map(sheet => Event.day(sheets.read_notes(sheet)))
+  history = notes[..days.size - 1].map(sheet => Event.day(sheets.read_notes(sheet, tuesday)))
   report_from(breakdown, history, notes[days.size - 1])
 }
 
@@ -197,7 +197,7 @@ fn expect_model(breakdown_lengths: [Count; 3], days: [WorkDay]) {
       if note.is_complete { done[note.scene] = true }
     }
 
-    history.push(:day(sheets.read_notes(sheet_of(day.notes))))
+    history.push(:day(sheets.read_notes(sheet_of(day.notes), date)))
   }
 
   today = days[days.size - 1].notes

@@ -5,7 +5,7 @@ import time
 import unicode
 import ./input { Mistake }
 import ./pages { Eighths }
-import ./shoot { Change, Day, Note, Revision, Scene, SceneNumber, Script }
+import ./shoot { Change, Note, NoteRow, Notes, Revision, Scene, SceneNumber, Script }
 
 // A row's cells by their headings. It has every heading, even if the row was cut short.
 type Row { line: Int, cells: Map<Text, Text> }
@@ -45,16 +45,16 @@ pub fn read_revision(text: Str, date: time.Date) -> Revision {
   revision
 }
 
-pub fn read_notes(text: Str) -> Day {
-  var day = Day.new()
+pub fn read_notes(text: Str, date: time.Date) -> Notes {
+  var notes = Notes.new(date)
   for row in read_rows(text, :notes) {
-    number = row.scene_number()
+    name = row.scene_number()
     var note = Note { shot: row.page_count(), is_complete: row.is_complete() }
     if not row.cell("remarks").is_empty() { note.remarks.push(row.cell("remarks")) }
-    day.add(number, note) catch problem { fail row.mistake(problem.message) }
+    notes.add(NoteRow { line: row.line, name, note })
   }
 
-  day
+  notes
 }
 
 fn read_rows(text: Str, sheet: Sheet) -> List<Row> {

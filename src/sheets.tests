@@ -1,10 +1,18 @@
+import ./shoot { BadNotes, Day }
+
+const tuesday = time.Date.of(2027, 1, 5) else panic("that's a date")
+
+fn day_of(text: Str) -> Day {
+  read_notes(text, tuesday).by_scene() catch BadNotes(bad) { fail bad.mistake }
+}
+
 fn breakdown_mistake(text: Str) -> Mistake? {
   _ = read_breakdown(text) catch mistake { return mistake }
   none
 }
 
 fn notes_mistake(rows: Str) -> Mistake? {
-  _ = read_notes("scene,pages,complete\n{rows}") catch mistake { return mistake }
+  _ = day_of("scene,pages,complete\n{rows}") catch mistake { return mistake }
   none
 }
 
@@ -21,7 +29,7 @@ test "a breakdown gives lengths in eighths or in pages" {
 }
 
 test "a spreadsheet's export is read as it comes" {
-  day = read_notes(
+  day = day_of(
     "\u{feff}Scene;Pages;Complete;Remarks;;\r\n;;;;;\r\n 12a ;1 1/8;YES;\"rain,\r\nthen sun\";;\r\n"
   )
   expect day.notes.keys() == ["12A"]
@@ -29,7 +37,7 @@ test "a spreadsheet's export is read as it comes" {
 }
 
 test "commas in the cells don't hide a sheet's separator" {
-  day = read_notes(
+  day = day_of(
     each(
       "scene|pages|complete|remarks\n \n3|1|no|Rain, wind\n4|1|no|Sun, at last\n",
       "scene;pages;complete;cast, extras, stunts, animals, cars\n3;1;no;Mara, Jo\n4;1;no;Jo, Al\n",
@@ -38,10 +46,10 @@ test "commas in the cells don't hide a sheet's separator" {
   expect day.notes.keys() == ["3", "4"]
 }
 
-test "a day may have no notes" { expect read_notes("scene,pages,complete\n").notes.is_empty() }
+test "a day may have no notes" { expect day_of("scene,pages,complete\n").notes.is_empty() }
 
 test "a scene's letter may be in either case" {
-  expect read_notes("scene,eighths,complete\n4a,1,n\n4A,2,y").notes["4A"].shot == 3
+  expect day_of("scene,eighths,complete\n4a,1,n\n4A,2,y").notes["4A"].shot == 3
   expect breakdown_mistake("scene,eighths\n4a,1\n4A,2")
     == Mistake { line: 3, message: "this scene is already in the breakdown" }
 }
@@ -52,7 +60,7 @@ test "mistakes in the headings are explained" {
     == `the first row needs either "pages" or "eighths"`
   expect breakdown_mistake("scene,pages,Pages\n")?.message == `the heading "pages" appears twice`
   expect breakdown_mistake("scene,pages\n")?.message == "there are no scenes"
-  expect read_notes("scene,pages\n") fails Mistake {
+  expect day_of("scene,pages\n") fails Mistake {
     message: `the first row needs the heading "complete"`,
     ..,
   }
@@ -78,19 +86,19 @@ test "a row that runs into the next is refused" {
     "\n1,2,yes,\"Cut\n2,1,no,7\" nail\n",
     "\n1,2,yes,\"Cut\n2,1,no\n",
   )
-  expect read_notes("scene,pages,complete,remarks{rows}") fails Mistake { .. }
+  expect day_of("scene,pages,complete,remarks{rows}") fails Mistake { .. }
 }
 
 // To a CSV reader, the first mark opens a cell and the second one closes it.
 test "two ditto marks don't swallow the row between them" {
-  expect read_notes(
+  expect day_of(
     "scene,pages,complete,remarks\n2,1,yes,Rain\n3,1,no,\"\n4,2,no,\"\n"
   ) fails Mistake { line: 3, .. }
   expect breakdown_mistake("scene,eighths,description\n1,19,KITCHEN\n2,4,\"\n3,12,\"\n")?.line == 3
 }
 
 test "a remark of several lines may list numbers" {
-  day = read_notes("scene,pages,complete,remarks\n3,1,no,\"Print takes\n1, 2, 5\"\n")
+  day = day_of("scene,pages,complete,remarks\n3,1,no,\"Print takes\n1, 2, 5\"\n")
   expect day.notes["3"].remarks == ["Print takes 1, 2, 5"]
 }
 
@@ -103,7 +111,7 @@ test "damaged notes are read or refused, and never crash" (position: u16, new_by
   var sheet = copy "scene,pages,complete,remarks\n12A,2 3/8,yes,\"a, b\"\n3,1,n\n".bytes
   index = Int(position) % sheet.size
   if new_byte is some(byte) { sheet[index] = byte } else { sheet.truncate(index) }
-  _ = read_notes(sheet.utf8_lossy()) catch _ { return }
+  _ = day_of(sheet.utf8_lossy()) catch _ { return }
 }
 
 // Remarks as they stand in the file. A spreadsheet writes the ones that aren't stray.
@@ -148,7 +156,7 @@ test "every row is read with its own pages, unless a stray quote gets the sheet 
     if each(false, true) {
       read_breakdown(breakdown).scenes.map((number, scene) => "{number}={scene.length}")
     } else {
-      read_notes(notes).notes.map((number, note) => "{number}={note.shot}")
+      day_of(notes).notes.map((number, note) => "{number}={note.shot}")
     }
   } catch _ {
     expect remarks.any(remark => remark.is_stray)
@@ -171,7 +179,7 @@ test "a sheet is read whatever other separators its headings and cells have" (
     sheet.add(layout.line(["1", "1/8", "no"], layout.words_between(remark)))
   }
 
-  expect read_notes(sheet).shot("1") == remarks.size
+  expect day_of(sheet).shot("1") == remarks.size
 }
 
 // Like a spreadsheet, it puts quotes around the cell only if it has to.
@@ -216,11 +224,7 @@ test "a row is refused as totals just when its scene has that word, however it's
   }
 
   scene_count = {
-    if each(false, true) {
-      read_breakdown(breakdown).scenes.size
-    } else {
-      read_notes(notes).notes.size
-    }
+    if each(false, true) { read_breakdown(breakdown).scenes.size } else { day_of(notes).notes.size }
   } catch mistake {
     expect word == "total"
     expect mistake.line == index + 2 and mistake.message.starts_with("remove this row of totals")
@@ -230,9 +234,7 @@ test "a row is refused as totals just when its scene has that word, however it's
   expect word != "total" and scene_count == 3
 }
 
-fn revision_of(text: Str) -> Revision {
-  read_revision(text, time.Date.of(2027, 1, 5) else panic("that's a date"))
-}
+fn revision_of(text: Str) -> Revision { read_revision(text, tuesday) }
 
 fn revision_mistake(text: Str) -> Mistake? {
   _ = revision_of(text) catch mistake { return mistake }

@@ -1,5 +1,6 @@
 // The facts that a report is worked out from: the script, its revisions and each day's notes.
 import time
+import ./input { Mistake }
 import ./pages { Eighths }
 
 // A scene's name in the script, such as "12A".
@@ -17,6 +18,15 @@ pub type Script { pub readonly scenes: Map<SceneNumber, Scene>, pub readonly len
 // What was shot of one scene.
 pub data Note { shot: Eighths, is_complete: Bool, remarks: List<Text> = [] }
 
+// A row of a day's notes.
+pub data NoteRow { line: Int, name: Text, note: Note }
+
+// A day's notes as they were written, in the order of its file.
+pub type Notes { pub readonly date: time.Date, pub readonly rows: List<NoteRow> }
+  claim every row in @rows { not names_a_total(row.name) }
+
+pub data BadNotes { date: time.Date, mistake: Mistake }
+
 // One note for each scene that was worked on, in the order that they were first noted.
 pub type Day { pub readonly notes: Map<SceneNumber, Note> }
   claim every number, _ in @notes { not names_a_total(number) }
@@ -29,7 +39,7 @@ pub type Revision { pub readonly date: time.Date, pub readonly changes: Map<Scen
   claim every number, _ in @changes { not names_a_total(number) }
 
 // A shoot's history is a list of these, in order of date. A date's revision comes before its notes.
-pub type Event = revision(Revision) | day(Day)
+pub type Event = revision(Revision) | day(Notes)
 
 pub table Problem | message: Str {
   repeated_scene  | "this scene is already in the breakdown"
@@ -87,6 +97,41 @@ pub fn Revision.add(edit self, number: Str, take change: Change) {
 
   if @changes.has(number) { fail Problem.repeated_change }
   @changes[number] = change
+}
+
+pub fn Notes.new(date: time.Date) -> Notes { Notes { date, rows: [] } }
+
+pub fn Notes.add(edit self, take row: NoteRow) {
+  proved require not names_a_total(row.name)
+
+  @rows.push(row)
+}
+
+pub spec fn Notes.shot(self, number: Str) -> Int {
+  @rows.sum(row => if row.name == number { row.note.shot } else { 0 })
+}
+
+pub spec fn Notes.completes(self, number: Str) -> Bool {
+  any row in @rows { row.name == number and row.note.is_complete }
+}
+
+// Gathers the rows into one note for each scene.
+pub fn Notes.by_scene(self) -> Day {
+  claim succeeds == every number: Text { @shot(number) <= Int.max_value() }
+  claim if succeeds {
+    every number: Text {
+      result.shot(number) == @shot(number) and result.completes(number) == @completes(number)
+    }
+  }
+
+  var day = Day.new()
+  for row in @rows {
+    day.add(row.name, row.note) catch problem {
+      fail BadNotes { date: @date, mistake: Mistake { line: row.line, message: problem.message } }
+    }
+  }
+
+  day
 }
 
 pub fn Day.new() -> Day { Day { notes: Map() } }
