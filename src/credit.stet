@@ -51,16 +51,8 @@ pub data Totals {
   left_in_completed: Eighths,
 }
 
-spec fn shot_in(event: Event, number: Str) -> Int {
-  if event is :day(notes) { notes.shot(number) } else { 0 }
-}
-
 spec fn revises(event: Event, number: Str) -> Bool {
   event is :revision(revision) and revision.changes.has(number)
-}
-
-spec fn was_completed(number: Str, history: [Event]) -> Bool {
-  any event in history { event is :day(notes) and notes.completes(number) }
 }
 
 // A scene's length after this history, or none if the script doesn't have it then.
@@ -73,15 +65,51 @@ spec fn length_after(number: Str, breakdown: Script, history: [Event]) -> Eighth
   length_after(number, breakdown, history[..history.size - 1])
 }
 
+// The scene that a name in the notes stands for, after this history. Only a part's isn't itself.
+spec fn scene_named(name: Str, breakdown: Script, history: [Event]) -> Str {
+  number = shoot.before_pt(name) else return name
+  is_part = length_after(number, breakdown, history) is not none
+    and length_after(name, breakdown, history) is none
+  if is_part { number } else { name }
+}
+
+// What was shot of a scene and its parts, in the event that comes after `earlier`.
+spec fn shot_in(event: Event, number: Str, breakdown: Script, earlier: [Event]) -> Int {
+  :day(notes) = event else return 0
+  notes.rows.sum(row => {
+    if scene_named(row.name, breakdown, earlier) == number { row.note.shot } else { 0 }
+  })
+}
+
+spec fn shot_in_all(number: Str, breakdown: Script, history: [Event]) -> Int {
+  last = history.last() else return 0
+  earlier = history[..history.size - 1]
+  shot_in_all(number, breakdown, earlier) + shot_in(last, number, breakdown, earlier)
+}
+
+spec fn was_completed(number: Str, breakdown: Script, history: [Event]) -> Bool {
+  last = history.last() else return false
+  earlier = history[..history.size - 1]
+  was_completed(number, breakdown, earlier)
+    or (last is :day(notes)
+      and notes.says_yes(number)
+      and scene_named(number, breakdown, earlier) == number)
+}
+
 // The rule of credit, for one scene at a time.
 spec fn credit_after(number: Str, breakdown: Script, history: [Event]) -> Int {
   // Producers are never told of pages that the scene doesn't have, or that nobody shot.
   claim 0 <= result <= (length_after(number, breakdown, history) else 0)
-  claim result <= history.sum(event => shot_in(event, number))
+  claim result <= shot_in_all(number, breakdown, history)
 
   last = history.last() else return 0
   earlier = history[..history.size - 1]
-  shot = if was_completed(number, earlier) { 0 } else { shot_in(last, number) }
+  shot = if was_completed(number, breakdown, earlier) {
+    0
+  } else {
+    shot_in(last, number, breakdown, earlier)
+  }
+
   min(
     credit_after(number, breakdown, earlier) + shot,
     length_after(number, breakdown, history) else 0,
@@ -98,7 +126,7 @@ spec fn Ledger.follows(self, breakdown: Script, history: [Event]) -> Bool {
   every number: Text {
     @credit(number) == credit_after(number, breakdown, history)
       and @script.scenes.get(number)?.length == length_after(number, breakdown, history)
-      and @is_completed(number) == was_completed(number, history)
+      and @is_completed(number) == was_completed(number, breakdown, history)
   }
 }
 
@@ -113,7 +141,8 @@ pub fn replay(take breakdown: Script, history: [Event]) -> Ledger {
       result.revised.rows.is_empty() and identical(result.script, old breakdown)
     } else {
       any event in history {
-        event is :day(notes) and any number: Text { notes.shot(number) > Int.max_value() }
+        event is :day(notes)
+          and any number: Text { notes.shot(old breakdown, number) > Int.max_value() }
       }
     }
   }
@@ -124,7 +153,7 @@ pub fn replay(take breakdown: Script, history: [Event]) -> Ledger {
 
     match event {
       :revision(revision) => ledger.revise(revision)
-      :day(notes) => ledger.close_day(notes.by_scene())
+      :day(notes) => ledger.close_day(notes.by_scene(ledger.script))
     }
   }
 
@@ -132,20 +161,24 @@ pub fn replay(take breakdown: Script, history: [Event]) -> Ledger {
 }
 
 // All that was shot of a scene, up to and including the day on which it was first completed.
-spec fn shot_while_open(number: Str, history: [Event]) -> Int {
+spec fn shot_while_open(number: Str, breakdown: Script, history: [Event]) -> Int {
   claim result >= 0
 
   last = history.last() else return 0
   earlier = history[..history.size - 1]
-  shot_while_open(number, earlier)
-    + if was_completed(number, earlier) { 0 } else { shot_in(last, number) }
+  shot_while_open(number, breakdown, earlier)
+    + if was_completed(number, breakdown, earlier) {
+      0
+    } else {
+      shot_in(last, number, breakdown, earlier)
+    }
 }
 
 // A scene that no revision names earns just what was shot while it was open, up to its length.
 pub proof fn unrevised_scenes_lose_nothing(number: Str, breakdown: Script, history: [Event]) {
   require every event in history { not revises(event, number) }
   claim credit_after(number, breakdown, history)
-    == min(shot_while_open(number, history), breakdown.length_of(number))
+    == min(shot_while_open(number, breakdown, history), breakdown.length_of(number))
 }
 
 // Whatever later notes and revisions say, a completed scene's credit never rises.
@@ -155,7 +188,7 @@ pub proof fn completed_scenes_earn_no_more(
   history: [Event],
   cut: Size,
 ) {
-  require cut <= history.size, was_completed(number, history[..cut])
+  require cut <= history.size, was_completed(number, breakdown, history[..cut])
   claim credit_after(number, breakdown, history) <= credit_after(number, breakdown, history[..cut])
 
   // It stays as it was, unless a revision names the scene.

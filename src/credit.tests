@@ -45,7 +45,7 @@ test "the totals leave out pickups, added scenes and pages beyond a scene's leng
 
   first = day_of([("1", 16, true), ("2", 3, false)])
   second = day_of([("1", 3, true), ("2", 3, true), ("2A", 5, true)])
-  expect replay(script, [:day(first)]).totals(second.by_scene()) == Totals {
+  expect replay(script, [:day(first)]).totals(second.by_scene(script)) == Totals {
     before_today: 19,
     taken_back: 0,
     today: 1,
@@ -92,7 +92,7 @@ test "a scene that's omitted and added again is still completed, and has nothing
   ledger = ledger_after([worked([("1", 19, true)]), revised([("1", none)]), revised([("1", 8)])])
   expect ledger.script.scenes["1"] == Scene { length: 8, description: "" }
   expect ledger.revised.rows.map(row => row.description) == ["INT. KITCHEN", ""]
-  expect ledger.totals(day_of([("1", 8, false)]).by_scene()) == Totals {
+  expect ledger.totals(day_of([("1", 8, false)]).by_scene(ledger.script)) == Totals {
     before_today: 19,
     taken_back: 19,
     today: 0,
@@ -106,6 +106,28 @@ test "the next day starts from the revised figures, and has no revisions of its 
   ledger =
     ledger_after([worked([("1", 10, false)]), revised([("1", 6)]), worked([("2", 1, false)])])
   expect ledger.before_today == 7 and ledger.revised == Revised { was: 10 }
+}
+
+test "a part is credited to its scene, up to its length, and leaves it open" {
+  days = [day_of([("4PT1", 5, true)]), day_of([("4 PT 2", 5, true), ("4PT1", 2, false)])]
+  expect credited("4", 19, days) == 12
+  expect credited("4", 7, days) == 7
+  expect credited("4", 19, [day_of([("4", 1, true)])] + days) == 1
+}
+
+test "a name is a part only on the days when the script has its scene, and not the name" {
+  day = worked([("3PT", 1, true)])
+  ledger = ledger_after([day, revised([("3", 8)]), day, day, revised([("3PT", 8)]), day])
+  expect ledger.credit("3") == 2 and not ledger.is_completed("3")
+
+  // It was completed on the first day, as an added scene.
+  expect ledger.credit("3PT") == 0 and ledger.is_completed("3PT")
+}
+
+test "a part's yes doesn't complete a scene that's later given its name" {
+  day = worked([("1PT", 3, true)])
+  ledger = ledger_after([day, revised([("1PT", 8)]), day])
+  expect ledger.credit("1") == 3 and ledger.credit("1PT") == 3
 }
 
 fn mistake_in(history: [Event]) -> Mistake? {

@@ -43,8 +43,9 @@ pub fn read_report(shoot: Path, title: Str, wanted: time.Date?) -> Report {
       and last read_history(shoot, earlier, revised) returned history
       and earlier == dates[..dates.size - 1]
       and last read_day(shoot, result.date) returned notes
-      and last Notes.by_scene(gathered) returned today
+      and last Notes.by_scene(gathered, todays_script) returned today
       and identical(gathered, notes)
+      and identical(todays_script, result.ledger.script)
       and identical(result.today, today)
       and last read_script(shoot) returned script
       and last credit.replay(breakdown, replayed) returned ledger
@@ -69,7 +70,7 @@ pub fn read_report(shoot: Path, title: Str, wanted: time.Date?) -> Report {
   }
 
   notes = read_day(shoot, date)
-  today = notes.by_scene() catch bad { fail mistake_in_notes(shoot, bad) }
+  today = notes.by_scene(ledger.script) catch bad { fail mistake_in_notes(shoot, bad) }
   Report { title, date, day_number: dates.size, ledger, today }
 }
 

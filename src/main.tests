@@ -153,7 +153,8 @@ test "a mistake on any day so far is shown with its file and line" with scenario
 test "pages that are too many to add up are refused on any day so far" with scenarios {
   with_shoot(() => {
     path = "film/notes/{each("2027-01-04", "2027-01-05")}.csv"
-    write_file(path, "scene,eighths,complete\n1,{Int.max_value()},no\n2,1,no\n1,1,no\n")
+    name = each("1", "1pt")
+    write_file(path, "scene,eighths,complete\n1,{Int.max_value()},no\n2,1,no\n{name},1,no\n")
     expect run_command("film") == refusal("{path}: line 4: there are too many pages to add up")
   })
 }

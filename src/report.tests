@@ -12,12 +12,13 @@ const breakdown = """
 const tuesday = time.Date.of(2027, 1, 5) else panic("that's a date")
 
 fn report_from(script: Str, history: [Event], today: Str) -> Report {
+  ledger = credit.replay(sheets.read_breakdown(script), history)
   Report {
     title: "The Long Way Home",
     date: tuesday,
     day_number: history.count(event => event is :day(_)) + 1,
-    ledger: credit.replay(sheets.read_breakdown(script), history),
-    today: sheets.read_notes(today, tuesday).by_scene(),
+    today: sheets.read_notes(today, tuesday).by_scene(ledger.script),
+    ledger,
   }
 }
 
@@ -85,6 +86,27 @@ test "a pickup that's marked as not complete doesn't reopen its scene" {
   report = report_of(["1,1,yes", "1,1/8,no", "1,1,yes"])
   expect report.scenes_in(:pickups) == ["1"]
   expect report.body().contains("Today: 0/8\nBefore today: 1 0/8\n")
+}
+
+test "a scene and its parts make one entry, with the remarks in the order of the rows" {
+  body =
+    report_of(["4pt,1,no,Wides\n3,1,no\n4,2/8,no,Mids\n4 Pt  2,1/8,yes,Stunt\n4PT,0,n,Rain"]).body()
+  expect body.contains("""
+    TODAY'S SCENES
+    Scene 4: EXT. HIGHWAY - NIGHT
+      Shot 1 3/8, credited 1 3/8. Not complete, at 1 3/8 of 3 5/8.
+      Wides
+      Mids
+      Stunt
+      Rain
+    Scene 3
+    """)
+}
+
+test "a part of a completed scene is a pickup of that scene" {
+  body = report_of(["1,1,yes", "1pt,3/8,no"]).body()
+  expect body.contains("Today: 0/8\n")
+  expect body.ends_with("earlier day, so no credit)\nScene 1: INT. KITCHEN - DAY\n  Shot 3/8.\n")
 }
 
 // There are few scenes, so that notes often name the same one. The breakdown has the first three.

@@ -3,7 +3,7 @@ import ./shoot { BadNotes, Day }
 const tuesday = time.Date.of(2027, 1, 5) else panic("that's a date")
 
 fn day_of(text: Str) -> Day {
-  read_notes(text, tuesday).by_scene() catch BadNotes(bad) { fail bad.mistake }
+  read_notes(text, tuesday).by_scene(Script.new()) catch BadNotes(bad) { fail bad.mistake }
 }
 
 fn breakdown_mistake(text: Str) -> Mistake? {

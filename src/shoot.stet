@@ -18,7 +18,7 @@ pub type Script { pub readonly scenes: Map<SceneNumber, Scene>, pub readonly len
 // What was shot of one scene.
 pub data Note { shot: Eighths, is_complete: Bool, remarks: List<Text> = [] }
 
-// A row of a day's notes.
+// A row of a day's notes. Only that day's script can tell whether it names a scene or a part.
 pub data NoteRow { line: Int, name: Text, note: Note }
 
 // A day's notes as they were written, in the order of its file.
@@ -85,6 +85,20 @@ pub fn Script.revise(edit self, number: Str, take scene: Scene?) {
 // A scene that the script doesn't have has no pages to earn.
 pub fn Script.length_of(self, number: Str) -> Eighths { @scenes.get(number)?.length else 0 }
 
+// Returns the scene that a name such as "4PT" is a part of, or none if it isn't a part.
+pub fn Script.scene_of_part(self, name: Str) -> Str? {
+  number = try before_pt(name)
+  if @scenes.has(number) and not @scenes.has(name) { number } else { none }
+}
+
+const digits = ascii_set("0123456789")
+
+// Returns the "4" of "4PT" or "4 PT 2". The sheet reader has put every name in capitals.
+pub fn before_pt(name: Str) -> Str? {
+  unnumbered = name.trim_end_chars(digits).trim_suffix(" ")
+  (try unnumbered.strip_suffix("PT")).trim_suffix(" ")
+}
+
 pub fn Revision.new(date: time.Date) -> Revision { Revision { date, changes: Map() } }
 
 pub fn Revision.add(edit self, number: Str, take change: Change) {
@@ -107,26 +121,30 @@ pub fn Notes.add(edit self, take row: NoteRow) {
   @rows.push(row)
 }
 
-pub spec fn Notes.shot(self, number: Str) -> Int {
-  @rows.sum(row => if row.name == number { row.note.shot } else { 0 })
+// What was shot of a scene, under its own number and as parts.
+pub spec fn Notes.shot(self, script: Script, number: Str) -> Int {
+  @rows.sum(row => {
+    if (script.scene_of_part(row.name) else row.name) == number { row.note.shot } else { 0 }
+  })
 }
 
-pub spec fn Notes.completes(self, number: Str) -> Bool {
-  any row in @rows { row.name == number and row.note.is_complete }
+pub spec fn Notes.says_yes(self, name: Str) -> Bool {
+  any row in @rows { row.name == name and row.note.is_complete }
 }
 
-// Gathers the rows into one note for each scene.
-pub fn Notes.by_scene(self) -> Day {
-  claim succeeds == every number: Text { @shot(number) <= Int.max_value() }
+// Gathers the rows into one note for each scene, given the script as it stands that day.
+pub fn Notes.by_scene(self, script: Script) -> Day {
+  claim succeeds == every number: Text { @shot(script, number) <= Int.max_value() }
   claim if succeeds {
     every number: Text {
-      result.shot(number) == @shot(number) and result.completes(number) == @completes(number)
+      result.shot(number) == @shot(script, number)
+        and result.completes(number) == (@says_yes(number) and script.scene_of_part(number) is none)
     }
   }
 
   var day = Day.new()
   for row in @rows {
-    day.add(row.name, row.note) catch problem {
+    day.add_row(row, script) catch problem {
       fail BadNotes { date: @date, mistake: Mistake { line: row.line, message: problem.message } }
     }
   }
@@ -135,6 +153,13 @@ pub fn Notes.by_scene(self) -> Day {
 }
 
 pub fn Day.new() -> Day { Day { notes: Map() } }
+
+fn Day.add_row(edit self, row: NoteRow, script: Script) {
+  proved require not names_a_total(row.name)
+
+  number = script.scene_of_part(row.name) else return @add(row.name, row.note)
+  @add(number, Note { ..row.note, is_complete: false })
+}
 
 // A scene may be noted several times in a day, as when the unit goes back to it after lunch. Its
 // pages then add up, and it's complete if any of the notes says so.

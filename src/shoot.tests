@@ -24,3 +24,47 @@ test "sums that would overflow are refused" {
   day.add("1", Note { shot: Int.max_value(), is_complete: false })
   expect day.add("1", Note { shot: 1, is_complete: false }) fails :too_many_pages
 }
+
+fn script_of(numbers: [Str]) -> Script {
+  var script = Script.new()
+  for number in numbers { script.add(number, Scene { length: 8 }) }
+  script
+}
+
+test "a part is a scene's number and PT, and then perhaps digits" {
+  number = each("4", "4A", "10", "4 A", "É", "7PT", "7PT2", "PT")
+  script = script_of(["1", "7", number])
+  name = number + each("PT", " PT") + each("", "2", " 2", "007", " 99999999999999999999")
+  expect script.scene_of_part(name) == number
+}
+
+test "no other name is a part" {
+  name = each(
+    "4",
+    "42",
+    "9PT",
+    "04PT",
+    "PT",
+    "PT4",
+    "4P",
+    "4P T",
+    "4PTX",
+    "4PT2A",
+    "4PT.",
+    "4-PT",
+    "4PT-2",
+    "4PT 2 3",
+    "4PT²",
+    "4PTPT",
+    "4PART",
+    "",
+  )
+  expect script_of(["4"]).scene_of_part(name) is none
+}
+
+test "a script's own 4PT is a scene, which may have parts of its own" {
+  script = script_of(["4", "4PT"])
+  expect script.scene_of_part("4PT") is none
+  expect script.scene_of_part(each("4 PT", "4PT2")) == "4"
+  expect script.scene_of_part("4PTPT") == "4PT"
+}
