@@ -55,6 +55,13 @@ fn warn_of_added_scenes(report: Report) {
   }
 }
 
+// Whoever wrote "yes" on a scene's last part may have meant that the whole scene is complete.
+fn warn_of_parts_done(report: Report) {
+  for number in report.today.done_only_in_part() {
+    io.print_error("dpr: scene {number}: \"yes\" on a part completes only that part")
+  }
+}
+
 // An editor that returns at once looks just like an approval, and what's typed in it would be lost.
 fn warn_of_unchanged_draft() {
   io.print_error(
@@ -156,6 +163,7 @@ fn run(options: Options) {
   }
 
   warn_of_added_scenes(report)
+  warn_of_parts_done(report)
 
   var draft = Draft { subject: report.subject(), body: report.body() }
   if options.review {

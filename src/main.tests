@@ -408,6 +408,34 @@ test "an added scene is pointed out, in case it's a slip" with scenarios {
   })
 }
 
+fn part_warning(number: Str) -> Text {
+  "dpr: scene {number}: \"yes\" on a part completes only that part\n"
+}
+
+test "a part's yes gets one warning for its scene, unless the day completes it" with scenarios {
+  with_shoot(() => {
+    (rows, stderr) = each(
+      ("1pt,1/8,no", ""),
+      ("1pt,1/8,yes\n1 pt 2,1/8,y\n1pt,0,yes\n1,1/8,no", part_warning("1")),
+      ("2pt,1/8,yes\n1pt,1/8,yes", part_warning("2") + part_warning("1")),
+      ("1pt,1/8,yes\n1,0,yes\n2pt,1/8,yes", part_warning("2")),
+      ("1,0,yes\n1pt,1/8,yes", ""),
+      ("9pt,1/8,yes", "dpr: scene 9PT isn't in the breakdown, so it's listed as an added scene\n"),
+    )
+    write_file("film/notes/2027-01-05.csv", "scene,pages,complete\n{rows}\n")
+    expect run_command("film -o day.eml") == CommandResult { stderr }
+  })
+}
+
+test "a part's yes is warned of only on its own day, and even on a pickup" with scenarios {
+  with_shoot(() => {
+    write_file("film/notes/2027-01-06.csv", "scene,pages,complete\n1pt,1/8,yes\n")
+    write_file("film/notes/2027-01-07.csv", "scene,pages,complete\n1pt,1/8,no\n")
+    expect run_command("film --date 2027-01-06").stderr == part_warning("1")
+    expect run_command("film").stderr == ""
+  })
+}
+
 test "the email never replaces an input" with scenarios {
   with_shoot(() => {
     for name in ["production.txt", "breakdown.csv", "notes/2027-01-04.csv", "notes/day.eml"] {

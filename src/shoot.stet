@@ -28,7 +28,11 @@ pub type Notes { pub readonly date: time.Date, pub readonly rows: List<NoteRow> 
 pub data BadNotes { date: time.Date, mistake: Mistake }
 
 // One note for each scene that was worked on, in the order that they were first noted.
-pub type Day { pub readonly notes: Map<SceneNumber, Note> }
+pub type Day {
+  pub readonly notes: Map<SceneNumber, Note>,
+  // The scenes of the parts that said "yes".
+  pub readonly with_part_done: Set<SceneNumber> = Set(),
+}
   claim every number, _ in @notes { not names_a_total(number) }
 
 // A row of a revision. It has no length if it omits its scene.
@@ -159,6 +163,7 @@ fn Day.add_row(edit self, row: NoteRow, script: Script) {
 
   number = script.scene_of_part(row.name) else return @add(row.name, row.note)
   @add(number, Note { ..row.note, is_complete: false })
+  if row.note.is_complete { @with_part_done.add(number) }
 }
 
 // A scene may be noted several times in a day, as when the unit goes back to it after lunch. Its
@@ -185,4 +190,9 @@ pub fn Day.shot(self, number: Str) -> Eighths { @notes.get(number)?.shot else 0 
 
 pub fn Day.completes(self, number: Str) -> Bool {
   @notes.get(number) is some(note) and note.is_complete
+}
+
+// Returns the scenes for which only a part said "yes".
+pub fn Day.done_only_in_part(self) -> List<SceneNumber> {
+  @with_part_done.keys().filter(number => not @completes(number))
 }
