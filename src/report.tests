@@ -112,7 +112,7 @@ test "a part of a completed scene is a pickup of that scene" {
 // There are few scenes, so that notes often name the same one. The breakdown has the first three.
 type Number = Int where 0 <= it <= 3
 type Count = Int where 0 <= it <= 20
-data Jotting { scene: Number, shot: Count, is_complete: Bool }
+data Jotting { scene: Number, is_part: Bool, shot: Count, is_complete: Bool }
 
 table Description | text: Str {
   blank           | ""
@@ -140,23 +140,41 @@ test "the report matches a simple model" (
   earlier: List<List<Jotting>>,
   today: List<Jotting>,
 ) {
-  expect_model(lengths, (earlier + [today]).map(notes => WorkDay { revisions: [], notes }))
+  days = (earlier + [today]).map(notes => WorkDay { revisions: [], notes })
+  expect_model(lengths, without_parts(days))
+  expect_model(lengths, days)
 }
 
 test "each day's report matches the model, however the script is revised" (
   lengths: [Count; 3],
   days: [WorkDay; 4],
 ) {
-  for count in 1..=4 { expect_model(lengths, days[..count]) }
+  for count in 1..=4 {
+    expect_model(lengths, without_parts(days[..count]))
+    expect_model(lengths, days[..count])
+  }
+}
+
+fn without_parts(days: [WorkDay]) -> List<WorkDay> {
+  days.map(day => WorkDay {
+    ..day,
+    notes: day.notes.map(note => Jotting { ..note, is_part: false }),
+  })
+}
+
+// The model's first four lines are the scenes. The next four are "0PT" to "3PT", which are added
+// scenes on the days when the script lacks their numbers.
+fn line_of(note: Jotting, in_script: [Bool; 8]) -> Int {
+  if note.is_part and not in_script[note.scene] { note.scene + 4 } else { note.scene }
 }
 
 // The model colors in a scene's eighths one at a time, as on a paper breakdown, and rubs out those
 // that a revision cuts. It passes over rows that would be mistakes, which have their own tests.
 fn expect_model(breakdown_lengths: [Count; 3], days: [WorkDay]) {
   [first, second, third] = breakdown_lengths
-  var lengths: [Int; 4] = [first, second, third, 0]
-  var in_script = [true, true, true, false], titles = [Description.blank; 4]
-  var colored = [0; 4], colored_before = [0; 4], done = [false; 4], done_before = [false; 4]
+  var lengths: [Int; 4] = [first, second, third, 0], titles = [Description.blank; 4]
+  var in_script = [true, true, true, false, false, false, false, false]
+  var colored = [0; 4], colored_before = [0; 4], done = [false; 8], done_before = [false; 8]
   var before_today = 0, was = 0, plus = 0, less = 0, rubbed_out = 0, entries = ""
   var history = List<Event>(), date = tuesday
   for day in days {
@@ -216,7 +234,9 @@ fn expect_model(breakdown_lengths: [Count; 3], days: [WorkDay]) {
         if colored[note.scene] < lengths[note.scene] { colored[note.scene] += 1 }
       }
 
-      if note.is_complete { done[note.scene] = true }
+      if note.is_complete and not (note.is_part and in_script[note.scene]) {
+        done[line_of(note, in_script)] = true
+      }
     }
 
     history.push(:day(sheets.read_notes(sheet_of(day.notes), date)))
@@ -225,14 +245,14 @@ fn expect_model(breakdown_lengths: [Count; 3], days: [WorkDay]) {
   today = days[days.size - 1].notes
   var scenes = "", added = "", pickups = "", listed = Set<Int>()
   for note in today {
-    scene = note.scene
+    scene = line_of(note, in_script)
     if not listed.add(scene) { continue }
-    shot = in_pages(today.sum(other => if other.scene == scene { other.shot } else { 0 }))
+    shot = in_pages(today.filter(other => line_of(other, in_script) == scene).sum(row => row.shot))
     status = if done[scene] { "Complete" } else { "Not complete" }
     if done_before[scene] {
       pickups.add("{title(scene, titles)}\n  Shot {shot}.\n")
     } else if not in_script[scene] {
-      added.add("Scene {scene}\n  Shot {shot}. {status}.\n")
+      added.add("{title(scene, titles)}\n  Shot {shot}. {status}.\n")
     } else {
       earned = in_pages(colored[scene] - colored_before[scene])
       share = "{in_pages(colored[scene])} of {in_pages(lengths[scene])}"
@@ -274,9 +294,17 @@ fn expect_model(breakdown_lengths: [Count; 3], days: [WorkDay]) {
     sheet_of(today),
   )
   expect report.body().cut_text("\n\n").1 == expected
+
+  warned = script.filter(scene => {
+    yeses = today.filter(note => note.scene == scene and note.is_complete)
+    not yeses.is_empty() and yeses.all(note => note.is_part)
+  })
+
+  expect report.today.done_only_in_part().sorted() == warned.map(scene => "{scene}")
 }
 
-fn title(scene: Number, titles: [Description; 4]) -> Text {
+fn title(scene: Int, titles: [Description; 4]) -> Text {
+  if scene >= 4 { return "Scene {scene - 4}PT" }
   if titles[scene] == :blank { "Scene {scene}" } else { "Scene {scene}: {titles[scene].text}" }
 }
 
@@ -287,7 +315,8 @@ fn or_none(listing: Str) -> Str {
 fn sheet_of(day: [Jotting]) -> Text {
   var sheet = "scene,pages,complete\n"
   for note in day {
-    sheet.add("{note.scene},{in_pages(note.shot)},{if note.is_complete { "yes" } else { "no" }}\n")
+    name = if note.is_part { "{note.scene}pt" } else { "{note.scene}" }
+    sheet.add("{name},{in_pages(note.shot)},{if note.is_complete { "yes" } else { "no" }}\n")
   }
 
   sheet
