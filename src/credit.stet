@@ -92,7 +92,7 @@ spec fn was_completed(number: Str, breakdown: Script, history: [Event]) -> Bool 
   earlier = history[..history.size - 1]
   was_completed(number, breakdown, earlier)
     or (last is :day(notes)
-      and notes.says_yes(number)
+      and shoot.says_yes(number, notes.rows)
       and scene_named(number, breakdown, earlier) == number)
 }
 
@@ -141,8 +141,9 @@ pub fn replay(take breakdown: Script, history: [Event]) -> Ledger {
       result.revised.rows.is_empty() and identical(result.script, old breakdown)
     } else {
       any event in history {
-        event is :day(notes)
-          and any number: Text { notes.shot(old breakdown, number) > Int.max_value() }
+        event is :day(notes) and any number: Text {
+          shoot.shot_of(number, notes.rows, old breakdown) > Int.max_value()
+        }
       }
     }
   }
@@ -195,6 +196,12 @@ pub proof fn completed_scenes_earn_no_more(
   claim if every event in history[cut..] { not revises(event, number) } {
     credit_after(number, breakdown, history) == credit_after(number, breakdown, history[..cut])
   }
+}
+
+// However many of its parts are done, a scene stays open until its own number says "yes".
+pub proof fn parts_never_complete_a_scene(number: Str, breakdown: Script, history: [Event]) {
+  require was_completed(number, breakdown, history)
+  claim any event in history { event is :day(notes) and shoot.says_yes(number, notes.rows) }
 }
 
 // No run of revisions gives credit, whatever was shot or taken back before it.

@@ -95,10 +95,27 @@ pub fn Script.scene_of_part(self, name: Str) -> Str? {
   if @scenes.has(number) and not @scenes.has(name) { number } else { none }
 }
 
+spec fn is_pt(ending: [u8]) -> Bool {
+  unspaced = if ending.starts_with(" ") { ending[1..] } else { ending }
+  if not unspaced.starts_with("PT") { return false }
+  every at in 2..unspaced.size { unspaced[at].is_digit() or (at == 2 and unspaced[at] == ' ') }
+}
+
 const digits = ascii_set("0123456789")
 
 // Returns the "4" of "4PT" or "4 PT 2". The sheet reader has put every name in capitals.
 pub fn before_pt(name: Str) -> Str? {
+  // It finds every such spelling, and nothing else.
+  claim every number: Text {
+    if name.starts_with(number) and not number.ends_with(" ") and is_pt(name.bytes[number.size..]) {
+      result == number
+    }
+  }
+
+  claim if result is some(number) {
+    name.starts_with(number) and is_pt(name.bytes[number.size..])
+  }
+
   unnumbered = name.trim_end_chars(digits).trim_suffix(" ")
   (try unnumbered.strip_suffix("PT")).trim_suffix(" ")
 }
@@ -125,35 +142,74 @@ pub fn Notes.add(edit self, take row: NoteRow) {
   @rows.push(row)
 }
 
-// What was shot of a scene, under its own number and as parts.
-pub spec fn Notes.shot(self, script: Script, number: Str) -> Int {
-  @rows.sum(row => {
-    if (script.scene_of_part(row.name) else row.name) == number { row.note.shot } else { 0 }
-  })
+spec fn NoteRow.is_about(self, script: Script, number: Str) -> Bool {
+  (script.scene_of_part(@name) else @name) == number
 }
 
-pub spec fn Notes.says_yes(self, name: Str) -> Bool {
-  any row in @rows { row.name == name and row.note.is_complete }
+// What was shot of a scene, under its own number and as parts.
+pub spec fn shot_of(number: Str, rows: [NoteRow], script: Script) -> Int {
+  rows.sum(row => if row.is_about(script, number) { row.note.shot } else { 0 })
+}
+
+pub spec fn says_yes(name: Str, rows: [NoteRow]) -> Bool {
+  any row in rows { row.name == name and row.note.is_complete }
+}
+
+spec fn part_says_yes(number: Str, rows: [NoteRow], script: Script) -> Bool {
+  any row in rows {
+    script.scene_of_part(row.name) == number and row.note.is_complete
+  }
+}
+
+spec fn Day.gathers(self, rows: [NoteRow], script: Script) -> Bool {
+  every number: Text {
+    @notes.has(number) == rows.any(row => row.is_about(script, number))
+      and @shot(number) == shot_of(number, rows, script)
+      and @completes(number) == (says_yes(number, rows) and script.scene_of_part(number) is none)
+      and @with_part_done.has(number) == part_says_yes(number, rows, script)
+  }
 }
 
 // Gathers the rows into one note for each scene, given the script as it stands that day.
 pub fn Notes.by_scene(self, script: Script) -> Day {
-  claim succeeds == every number: Text { @shot(script, number) <= Int.max_value() }
+  claim succeeds == every number: Text { shot_of(number, @rows, script) <= Int.max_value() }
+  claim if succeeds { result.gathers(@rows, script) }
+
+  // No row's pages are lost or counted twice, whatever its name.
   claim if succeeds {
-    every number: Text {
-      result.shot(number) == @shot(script, number)
-        and result.completes(number) == (@says_yes(number) and script.scene_of_part(number) is none)
-    }
+    result.notes.values().sum(note => note.shot) == @rows.sum(row => row.note.shot)
+  }
+
+  // No part is listed as if it were a scene.
+  claim if succeeds {
+    every number, _ in result.notes { script.scene_of_part(number) is none }
   }
 
   var day = Day.new()
-  for row in @rows {
+  for at, row in @rows {
+    invariant day.gathers(@rows[..at], script)
+    invariant day.notes.values().sum(note => note.shot) == @rows[..at].sum(done => done.note.shot)
+
+    spec scene = script.scene_of_part(row.name) else row.name
+    prove day.shot(scene) == shot_of(scene, @rows[..at], script)
+    prove shot_of(scene, @rows[..at + 1], script) == day.shot(scene) + row.note.shot
     day.add_row(row, script) catch problem {
+      prove shot_of(scene, @rows[..at + 1], script) > Int.max_value()
+      prove shot_of(scene, @rows, script) > Int.max_value()
       fail BadNotes { date: @date, mistake: Mistake { line: row.line, message: problem.message } }
     }
   }
 
   day
+}
+
+// Notes that have no parts are gathered by their names alone, as if there were no script to ask.
+pub proof fn other_notes_ignore_the_script(number: Str, rows: [NoteRow], script: Script) {
+  require every row in rows { script.scene_of_part(row.name) is none }
+  claim shot_of(number, rows, script)
+    == rows.filter(row => row.name == number).sum(row => row.note.shot)
+  claim not part_says_yes(number, rows, script)
+  claim if says_yes(number, rows) { script.scene_of_part(number) is none }
 }
 
 pub fn Day.new() -> Day { Day { notes: Map() } }
@@ -194,5 +250,10 @@ pub fn Day.completes(self, number: Str) -> Bool {
 
 // Returns the scenes for which only a part said "yes".
 pub fn Day.done_only_in_part(self) -> List<SceneNumber> {
+  claim every number: Text {
+    result.count_of(number)
+      == if @with_part_done.has(number) and not @completes(number) { 1 } else { 0 }
+  }
+
   @with_part_done.keys().filter(number => not @completes(number))
 }
