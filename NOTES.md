@@ -47,6 +47,8 @@ None.
 - In the notes, a part is a scene's number, "pt" in any case and perhaps the digits 0 to 9, with or
   without a space before either. The script of that day has to have the scene, and not the whole
   name. So beside a breakdown's own 4pt, "4 pt" and 4pt2 are parts of 4, and 4ptpt is a part of 4pt.
+- A 5pt that was an added scene on its day stays one, and earns nothing, if a later revision adds 5.
+  Its "yes" doesn't complete 5, or make later parts of 5 into pickups.
 - A part's digits mean nothing. One that said "yes" still earns if it's noted on a later day.
 - A part of a scene that was completed on an earlier day is a pickup of that scene.
 - A part's "yes" on the report's day gets one warning for its scene, even for a pickup, unless that

@@ -43,6 +43,13 @@ since the totals are worked out from them each time. To correct a day, change it
     1,2 3/8,yes
     2,3/8,no,Rain after lunch
 
+When only part of a scene is shot, note it as `4pt`, `4 PT`, `4pt2` or `4 pt 2`. Its pages are
+credited to scene 4, up to the scene's length, and are listed in that scene's entry. A "yes" on a
+part leaves the scene open, so to complete it, note plain `4` with "yes". If only a part says "yes"
+on the report's day, the command warns on standard error. A name is a part only if the script has
+the scene that day, and has no scene with the whole name. So a breakdown's own 4pt is a scene like
+any other, and 9pt is an added scene if there's no 9.
+
 If iCloud has taken a day's file off the disk, and left `.2027-01-04.csv.icloud` in its place, the
 command stops and tells you to download it, unless `--date` asks for an earlier day. A day whose
 file was simply deleted looks like a day off, and its pages drop out of the totals.
@@ -75,8 +82,8 @@ a list of cast numbers in the breakdown, which you can put on one line. And it c
 row that has a mistake of its own.
 
 A *pickup* is a scene that was completed on an earlier day, and an *added scene* is one that isn't
-in the script as it stands that day. Neither earns credit. Marking a scene complete doesn't credit
-pages that weren't noted as shot.
+in the script as it stands that day, and isn't a part. Neither earns credit. Marking a scene
+complete doesn't credit pages that weren't noted as shot.
 
 ## What's proved
 These hold whenever a report is made. That good files do get a report is only tested.
@@ -95,10 +102,19 @@ revision is accepted that omits a scene the script doesn't have, or that leaves 
 **The scenes.** No script, revision or day has a scene that the check for "total" would refuse.
 That the check finds the word in any case, and that its row stops the report, is only tested.
 
+**The parts,** on the report's day and on earlier ones, from the rows that the sheet reader gives:
+- A name is a part just when it's a scene's number, "PT" and perhaps digits, with or without a space
+  before either, and that day's script has the scene and not the whole name. That the reader puts
+  names in capitals and tidies their spaces is only tested.
+- Each row's pages count once, as shot of its scene. A part has no entry of its own.
+- A scene is completed only by a "yes" under its own number, and never by a part.
+- In a day that has no parts, each name has just the pages and the "yes" of its own rows.
+- The list of scenes to warn of has, once each, those for which only a part says "yes" that day.
+
 **The credit,** for any breakdown, revisions and days of notes:
-- Each day, a scene earns exactly what was shot of it, up to its length that day, unless it was
-  completed on an earlier day. A revision takes back exactly the credit beyond the new length, which
-  is all of it for an omitted scene.
+- Each day, a scene earns exactly what was shot of it and its parts, up to its length that day,
+  unless it was completed on an earlier day. A revision takes back exactly the credit beyond the new
+  length, which is all of it for an omitted scene.
 - So a scene never has more than its revised length or than was shot, no revision gives credit, and
   a completed scene earns no more. One that no revision names has exactly what was shot of it
   through the day it was first completed, up to its length.
@@ -141,7 +157,9 @@ That the check finds the word in any case, and that its row stops the report, is
   and reading production.txt.
 - The rest of the wording: the subject and heading, the counts of completed scenes, descriptions,
   remarks, a scene's status and credit so far, and the lines of added scenes, pickups and revisions.
-  Whole reports are compared with a simple model on generated shoots, with and without revisions.
+  Whole reports are compared with a simple model on generated shoots, with and without revisions and
+  parts.
+- That a shoot with no parts gets the same reports as before, word for word.
 - That a later revision, even one with a mistake, doesn't stop an earlier day's report.
 - Starting the editor, tidying what it saved, and that a save in Latin-1 or UTF-16 is noticed.
 - Printing the warnings and the messages, such as the one that says which day to download.
