@@ -88,28 +88,33 @@ complete doesn't credit pages that weren't noted as shot.
 ## What's proved
 These hold whenever a report is made. That good files do get a report is only tested.
 
+The proofs start from the folders' listings, and from each sheet's rows once they've been read.
+Reading the rows is only tested, so a length or a scene that's misread would give wrong totals that
+still add up.
+
 **The days.** The report has one day for each file in notes/ that's named for a date up to its own,
 in order of date, and no others. Its date is the one in `--date`, or else the latest. If one of
 those files can't be read, there's no report. No day that has an iCloud placeholder is left out,
-unless `--date` asks for an earlier day. The proof starts from the folder's listing and from what
-the sheet reader makes of each file. The script starts as what it makes of the breakdown.
+unless `--date` asks for an earlier day. The script starts as the breakdown.
 
 **The revisions.** In the same way, the report is worked out from each file in revisions/ that's
 named for a date up to its own, and from no later one. Each applies after the notes of earlier dates
 and before those of its own. None up to that date that has an iCloud placeholder is left out. No
 revision is accepted that omits a scene the script doesn't have, or that leaves it with no scenes.
 
-**The scenes.** No script, revision or day has a scene that the check for "total" would refuse.
-That the check finds the word in any case, and that its row stops the report, is only tested.
+**Rows of totals.** Every scene in the script, the revisions and the notes has passed the check for
+the word "total". That the check finds the word in any case, and that such a row stops the report,
+is only tested.
 
-**The parts,** on the report's day and on earlier ones, from the rows that the sheet reader gives:
+**The parts,** on the report's day and on earlier ones:
 - A name is a part just when it's a scene's number, "PT" and perhaps digits, with or without a space
-  before either, and that day's script has the scene and not the whole name. That the reader puts
-  names in capitals and tidies their spaces is only tested.
-- Each row's pages count once, as shot of its scene. A part has no entry of its own.
+  before either, and that day's script has the scene and not the whole name. That "pt" works in any
+  case, and that extra spaces are ignored, is only tested.
+- Each row's pages count once, for its scene. A part has no entry of its own.
 - A scene is completed only by a "yes" under its own number, and never by a part.
-- In a day that has no parts, each name has just the pages and the "yes" of its own rows.
-- The list of scenes to warn of has, once each, those for which only a part says "yes" that day.
+- On a day with no parts, a scene's pages and its "yes" come only from the rows that name it.
+- A scene is picked for the warning, once, just when a part says "yes" that day and its own number
+  doesn't. Printing the warning is only tested.
 
 **The credit,** for any breakdown, revisions and days of notes:
 - Each day, a scene earns exactly what was shot of it and its parts, up to its length that day,
@@ -121,10 +126,10 @@ That the check finds the word in any case, and that its row stops the report, is
 - The pages so far are the sum of the scenes' credit. With the pages remaining they make the revised
   total. Before today, less what was taken back, plus today, adds up to them. Those sums can't
   overflow.
-- The end of a day makes its pages so far the next "Before today", and its total the next "Script
-  was". A revision changes neither.
-- What the script was, plus the rows' increases, less their decreases, is what it is now. What was
-  taken back is the sum of what the rows took.
+- One day's "Shot so far" becomes the next day's "Before today", and its "Script total" becomes the
+  next "Script was". A revision changes neither.
+- The script's old total, plus what the revisions added, less what they cut, is its new total. The
+  pages taken back are the sum of what each revised scene lost.
 - The pages left in completed scenes are what those scenes lack of their lengths, and are never more
   than the pages remaining.
 
@@ -136,20 +141,22 @@ That the check finds the word in any case, and that its row stops the report, is
   one. With no such rows, there's no section for them.
 - Each page total is printed beside its own label.
 - A count is worded as its whole pages and zero to seven eighths, or under a page as the fraction.
+  That's proved of the totals, and of the pages shot and credited under "Today's scenes". That the
+  other counts are worded the same way is only tested.
 
 **The edit and the email.**
-- The editor is given the report, with "?" for any replacement character. The draft's text is all
-  that it saved, apart from a `Subject:` line at the top, which gives the subject, and an empty line
-  after that. The proof takes as given how line endings and the subject's spaces are tidied.
-- No draft is made from a save that came back with a replacement character, which is how bytes that
-  aren't UTF-8 come back. A save is only turned down for that, for a NUL, or if no text is left.
-- What's handed over to be saved or printed is exactly the email that the mail library made from
-  that draft, or with `--preview` the draft's text. Without `--edit`, the draft is the report.
-- That happens at most once, to the place that you asked for, and only if the check for an input
-  has passed that place. With `--edit`, it doesn't happen unless the editor ended well and left some
-  text.
-- If the editor ends well and leaves its file as it was, nothing is written without the warning. The
-  warning is never given without `--edit`.
+- The editor is given the report, with "?" for any replacement character (U+FFFD). The draft is all
+  that you saved: a `Subject:` line at the top gives its subject, and the rest, less one empty line,
+  is its text. Tidying the line endings and the subject's spaces is only tested.
+- An edit is refused if it has a replacement character, which is the sign of text that isn't UTF-8.
+  Otherwise it's refused only for a NUL, or if no text is left.
+- The output is exactly the email that the mail library made from the draft, or with `--preview` the
+  draft's text. Without `--edit`, the draft is the report. That all of the output reaches its file
+  is only tested.
+- It's written at most once, where you asked, and only after `--out` has been checked against the
+  shoot's own files. With `--edit`, it's written only if the editor ended well and left some text.
+- If the editor ends well and leaves its file as it was, nothing is written without the warning that
+  the draft is unchanged. That warning is never given without `--edit`.
 - The email is from the sender and to all of the producers that were read from production.txt.
 
 ## What's only tested
