@@ -1,5 +1,83 @@
 # Reviews
 
+## 2027-01-07, of fc118ff
+A second look at the same code, where the review of c0ca807 didn't look. One more bug, again with
+ditto marks, and again on an unusual sheet. That review's bug is still there, since no code changed.
+
+### Bug: ditto marks in different columns of two rows lose the second row, with no warning
+breakdown.csv is:
+
+    scene,eighths
+    3,12
+    4,29
+    4A,8
+
+notes/2027-01-04.csv is typed by hand, with ditto marks for scene 4's remark and 4A's set. Nobody
+has filled in the last two columns:
+
+    scene,set,pages,complete,remarks,takes,sound
+    3,TRUCK,1,no,Rain
+    4,PORCH,1,no,"
+    4A,",1,yes
+
+**The right answer** to `dpr shoot --preview` is to refuse the notes. NOTES.md says that a stray
+quote is a mistake, and that no page is lost. With the two words written out, the report has
+"Today: 3 0/8" and "Completed today: 1".
+
+**The program** exits with 0, prints nothing on standard error, and has "Today: 2 0/8" and
+"Completed today: 0". Scene 4A has no entry, and scene 4 gets the remark "4A,". Later totals stay a
+page short, and 4A earns again on a later day, though it was marked complete. A scene 5 in 4A's
+place is lost too.
+
+The other sheets lose a row in the same way:
+- In a breakdown headed `scene,set,eighths,description,cast`, the rows `4,PORCH,29,"` and `4A,",8`
+  leave 4A out of the script and its total.
+- In a revision headed `scene,set,pages,description,cast`, the rows `4,PORCH,2,"` and `4A,",omit`
+  leave 4A in the script.
+
+README.md says that the check can miss a row that has a mistake of its own, but 4A's scene, pages
+and "yes" are all good. The notes are refused with only one of the marks, with both under `set`, or
+without the two unfilled columns.
+
+### For the owner to decide
+Each of these was seen. None breaks a stated rule, but each could hurt a user.
+
+Wrong figures, with no warning:
+- **A revision that's dated for a day already reported is never listed to the producers,** as when
+  a rewrite arrives after that evening's email. Monday's report says "Shot so far: 3 0/8". Add a
+  revision with Monday's date that cuts the scene to a page, and Tuesday's says "Before today:
+  1 0/8", with a smaller script, no revisions and nothing taken back.
+- **Last year's date in a file's name,** an easy slip in January, puts it before the whole shoot.
+  With notes/2026-01-06.csv for 2027-01-06, the report is for 5 January again, as day 3, and has the
+  6th's pages in "Before today". A revision with that slip applies from day 1.
+- **A day's notes that are saved in revisions/** are read as a revision, despite their `complete`
+  column. The next report cuts each scene to the pages shot that day, and lists the cuts.
+- **A comma for the space in a length,** as in `3,1,4/8` under `scene,pages,description`, makes a
+  scene of one page that's described as "4/8".
+
+Lost or changed words:
+- **If the terminal is closed during an edit, or the command is killed,** the saved draft stays in
+  the temporary folder, but nothing says so. The next `--edit` starts from the plain report.
+- **A direction mark in a remark,** which Hebrew or Arabic text may have, goes to the producers as
+  a replacement character (U+FFFD), with no warning.
+
+Refused, or costly:
+- **Some files that are hidden on other systems stop the report,** if they're in notes/: Windows's
+  desktop.ini, and the Icon file of a Mac's folder. So does Emacs's `#2027-01-04.csv#`.
+- **A breakdown of 1,000 scenes with 16,384 named, empty columns** takes 1.4 GB, and 2 seconds.
+
+### What was tried
+- vim and ed on a real terminal, with Ctrl-C, Ctrl-Z, shell commands, `:cq`, a hangup and a kill,
+  and with `--out` as a pipe that nobody reads. No saved edit was lost. Also odd values of TMPDIR.
+- 3,000 emails with generated titles and names, half of them edited, decoded by another mail reader.
+  They had quotes, text like `=?utf-8?q?x?=`, words of 1,000 letters and control characters. The
+  addresses, names, subjects and edited text all came back. Also 19 ways to write a `To:` line.
+- A ditto mark on each of two rows, in every pair of optional columns, in three layouts.
+- The shoot and `--out` spelled with `.`, `..`, links, spaces and bytes that aren't UTF-8, and an
+  input given as a descriptor. Closed and full output streams, and time zones on both sides of UTC.
+- A million blank rows, 200,000 added scenes, 50,000 producers and a remark of 15 MB on one line.
+  Each took under a second.
+
 ## 2027-01-07, of c0ca807
 One bug, which takes an unusual sheet to meet. None was found in parts, revisions, the email or the
 edit.
