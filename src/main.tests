@@ -1457,3 +1457,86 @@ test "what's a part depends on that day's revised script" with scenarios {
   stderr = added_warning("3PT")
   expect_run(files, "--preview", CommandResult { stdout, stderr })
 }
+
+const short_script = "scene,eighths\n3,12\n4,29\n4A,8\n"
+
+const ditto_mark = "a quote by itself looks like a ditto mark, so write out what it stands for"
+
+test "ditto marks in different columns don't lose the second row" with scenarios {
+  files = [
+    ("breakdown.csv", short_script),
+    (
+      "notes/2027-01-04.csv",
+      "scene,set,pages,complete,remarks,takes,sound\n4,PORCH,1,no,\"\n4A,\",1,yes\n",
+    ),
+  ]
+  expect_run(files, "--preview", refusal("film/notes/2027-01-04.csv: line 2: {ditto_mark}"))
+}
+
+test "two ditto marks on one row don't change a scene's length" with scenarios {
+  files = [
+    ("breakdown.csv", "scene,set,time,eighths,cast\n3,TRUCK,DAY,12,1\n4,\",\",29,2\n"),
+    ("notes/2027-01-04.csv", "scene,pages,complete\n4,1 2/8,no\n"),
+  ]
+  expect_run(files, "--preview", refusal("film/breakdown.csv: line 3: {ditto_mark}"))
+}
+
+test "a ditto mark is refused in a revision, even with a space after it" with scenarios {
+  files = [
+    ("breakdown.csv", short_script),
+    (
+      "revisions/2027-01-04.csv",
+      "scene;set;pages;description;cast\r\n3;TRUCK;1;Shorter\r\n4;PORCH;2;\" \r\n4A;\";omit\r\n",
+    ),
+    ("notes/2027-01-04.csv", "scene,pages,complete\n3,1,no\n"),
+  ]
+  expect_run(files, "--preview", refusal("film/revisions/2027-01-04.csv: line 3: {ditto_mark}"))
+}
+
+test "quotes that aren't ditto marks are read" with scenarios {
+  notes = [
+    "scene,pages,complete,remarks",
+    `3,1,no,"He said ""go"", then left"`,
+    `3,2/8,no,""`,
+    "4,1,no,\"Lost the light,\nback tomorrow\"",
+    `4,3/8,no,"; and wind"`,
+    `4A,1,yes,""""`,
+  ].join("\n") + "\n"
+  files = [("breakdown.csv", short_script), ("notes/2027-01-04.csv", notes[..])]
+  stdout = """
+    Home
+    Daily progress report
+    Day 1, Monday 4 January 2027
+
+    PAGES
+    Today: 3 5/8
+    Before today: 0/8
+    Shot so far: 3 5/8
+    Remaining: 2 4/8
+    Script total: 6 1/8
+
+    SCENES
+    Completed today: 1
+    Completed so far: 1 of 3
+
+    TODAY'S SCENES
+    Scene 3
+      Shot 1 2/8, credited 1 2/8. Not complete, at 1 2/8 of 1 4/8.
+      He said "go", then left
+    Scene 4
+      Shot 1 3/8, credited 1 3/8. Not complete, at 1 3/8 of 3 5/8.
+      Lost the light, back tomorrow
+      ; and wind
+    Scene 4A
+      Shot 1 0/8, credited 1 0/8. Complete, at 1 0/8 of 1 0/8.
+      "
+
+    ADDED SCENES (not in the breakdown, so no credit)
+    None
+
+    PICKUPS (completed on an earlier day, so no credit)
+    None
+
+    """
+  expect_run(files, "--preview", CommandResult { stdout })
+}
