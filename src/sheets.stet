@@ -15,7 +15,35 @@ type Sheet = breakdown | revision | notes
 const separators: List<csv.Separator> = [',', ';', '\t', '|']
 const line_breaks = ascii_set("\r\n")
 
+// After an odd number of quotes, a quote is inside a cell or at its end.
+spec fn opens_cell(text: [u8], at: Int, separator: u8) -> Bool {
+  0 <= at < text.size
+    and text[at] == '"'
+    and text[..at].count(byte => byte == '"') % 2 == 0
+    and (at == 0 or text[at - 1] == separator or text[at - 1] == '\n')
+}
+
+// Only spaces come before the next separator, or the end of the line.
+spec fn is_left_blank(rest: [u8], separator: u8) -> Bool {
+  rest.first_where(byte => byte != ' ') is not some(next)
+    or next == separator
+    or next == '\r'
+    or next == '\n'
+}
+
+spec fn is_ditto(text: [u8], at: Int, separator: u8) -> Bool {
+  opens_cell(text, at, separator) and is_left_blank(text[at + 1..], separator)
+}
+
+spec fn is_free_of_dittos(text: Str, separator: u8) -> Bool {
+  every at: Int {
+    not is_ditto(text.trim_prefix("\u{feff}").bytes, at, separator)
+  }
+}
+
 pub fn read_breakdown(text: Str) -> Script {
+  claim if succeeds { is_free_of_dittos(text, separator_of(text, :breakdown)) }
+
   var script = Script.new()
   for row in read_rows(text, :breakdown) {
     number = row.scene_number()
@@ -29,6 +57,7 @@ pub fn read_breakdown(text: Str) -> Script {
 
 pub fn read_revision(text: Str, date: time.Date) -> Revision {
   claim if succeeds { result.date == date }
+  claim if succeeds { is_free_of_dittos(text, separator_of(text, :revision)) }
 
   var revision = Revision.new(date)
   for row in read_rows(text, :revision) {
@@ -46,6 +75,8 @@ pub fn read_revision(text: Str, date: time.Date) -> Revision {
 }
 
 pub fn read_notes(text: Str, date: time.Date) -> Notes {
+  claim if succeeds { is_free_of_dittos(text, separator_of(text, :notes)) }
+
   var notes = Notes.new(date)
   for row in read_rows(text, :notes) {
     name = row.scene_number()
@@ -58,6 +89,8 @@ pub fn read_notes(text: Str, date: time.Date) -> Notes {
 }
 
 fn read_rows(text: Str, sheet: Sheet) -> List<Row> {
+  claim if succeeds { is_free_of_dittos(text, separator_of(text, sheet)) }
+
   separator = separator_of(text, sheet)
   var reader = csv.reader(text, separator), rows = List<Row>()
   headings = (next_cells(edit reader, separator, sheet) else []).map(cell => cell.lower_ascii())

@@ -292,3 +292,88 @@ test "only a revision may omit a scene" {
 test "two ditto marks don't swallow a row that omits its scene" {
   expect revision_mistake("scene,pages,description\n2A,omit,\"\n2B,omit,\"\n")?.line == 2
 }
+
+// Cells as they stand in the file, with "," for the sheet's separator and "^" for another one.
+table Filler  | typed: Str              | is_ditto: Bool {
+  empty       | ""                      | false
+  word        | "Rain"                  | false
+  only_quotes | "\"\""                  | false
+  only_spaces | "\"  \""                | false
+  one_quote   | "\"\"\"\""              | false
+  speech      | "\"Say \"\",\"\", go\"" | false
+  open_ended  | "\"Rain,\""             | false
+  other_mark  | "\"^ and wind\""        | false
+  two_lines   | "\"Rain,\"\"\n\""       | false
+  ditto       | "\""                    | true
+  spaced      | "\"  "                  | true
+  list_tail   | "\", and wind\""        | true
+  late_start  | "\" \nRain\""           | true
+}
+
+// A row's cells in the columns that no sheet reads, which are around its scene and its pages.
+data Fillers { first: Filler, middle: Filler, last: List<Filler>, follows_blank_line: Bool }
+
+fn Filler.text(self, separator: Separator) -> Text {
+  @typed.replace(",", separator.text).replace("^", if separator == :comma { ";" } else { "," })
+}
+
+fn eighths_in(text: Str, sheet: Sheet) -> List<Text> {
+  match sheet {
+    :breakdown => read_breakdown(text).scenes.map((number, scene) => "{number}={scene.length}")
+    :revision => revision_of(text).changes.map((number, row) => "{number}={row.length else -1}")
+    :notes => day_of(text).notes.map((number, note) => "{number}={note.shot}")
+  }
+}
+
+test "a sheet is refused at its first row with a ditto mark, and otherwise every row is read" (
+  separator: Separator,
+  rows: [Fillers; 3],
+  has_crlf: Bool,
+  has_last_ending: Bool,
+) {
+  sheet = each(Sheet.all)
+  is_honest = each(false, true)
+  ending = if has_crlf { "\r\n" } else { "\n" }
+  var headings: List<Str> = ["set", "scene", "time", "eighths", "takes", "sound"]
+  if sheet == :notes { headings.insert(4, "complete") }
+
+  var text = headings.join(separator.text), ditto_lines = List<Int>()
+  for at, row in rows {
+    text.add(ending.repeat(if row.follows_blank_line { 2 } else { 1 }))
+    fillers = ([row.first, row.middle] + row.last.first_items(2)).map(
+      filler => if filler.is_ditto and is_honest { Filler.word } else { filler }
+    )
+    if fillers.any(filler => filler.is_ditto) { ditto_lines.push(text.count("\n") + 1) }
+
+    var cells = fillers.map(filler => filler.text(separator))
+    cells.insert(1, "{at}A")
+    cells.insert(3, "{at}")
+    if sheet == :notes { cells.insert(4, "no") }
+    text.add(cells.join(separator.text).replace("\n", ending))
+  }
+
+  if has_last_ending { text.add(ending) }
+  counts = eighths_in(text, sheet) catch mistake {
+    expect mistake.line == ditto_lines.first() and mistake.message.contains("ditto mark")
+    return
+  }
+
+  expect ditto_lines.is_empty() and counts == ["0A=0", "1A=1", "2A=2"]
+}
+
+test "a ditto mark is refused among the headings, and after a cell of several lines" {
+  (text, line) = each(
+    ("\u{feff}\",\",scene,eighths\n,1,19\n", 1),
+    ("\nscene;eighths;\"\n1;19;\"\n", 2),
+    ("scene,eighths,set,time\n1,19,\"INT.\nHALL\",\"\n", 2),
+    ("scene,eighths,set\n1,19,\"\rHALL\"\n", 2),
+  )
+  mistake = breakdown_mistake(text) else panic("the sheet was read")
+  expect mistake.line == line and mistake.message.contains("ditto mark")
+}
+
+// Counted from the stray one, the quote that closes "Rain," would seem to open a cell.
+test "a stray quote doesn't make a ditto mark of an honest one after it" {
+  expect notes_mistake("1,2,7\" no\n2,1,\"Rain,\"\n")
+    == Mistake { line: 2, message: "{csv.ErrorKind.bare_quote.message()}" }
+}
