@@ -22,6 +22,7 @@ None.
 12. A part's pages count once, for one scene, and never take it beyond its length.
 13. A part never completes its scene.
 14. A shoot whose notes have no parts gets the same reports as it did before there were parts.
+15. No report is made from a sheet that has a ditto mark.
 
 ## Other rules
 - Completing a scene credits only the pages noted as shot. A scene that's completed 3/8 short leaves
@@ -73,6 +74,8 @@ None.
 - A fraction has to be in eighths, from 0/8 to 7/8. `complete` is yes, no, y or n, in either case.
 - Sheets may be separated by commas, semicolons, tabs or bars. Columns may be in any order, and
   unknown ones are ignored. A stray quote, or a row that ends with CR alone, is a mistake.
+- Only plain spaces may follow a ditto mark, and only that sheet's own separator counts. A CR or the
+  file's end ends its line too. The first mark is named, unless a stray quote comes before it.
 - A quoted cell may have several lines, but is refused if it looks like rows between two stray
   quotes: split at the separator, it has a page count, and in the notes also a yes or no. In a
   revision, "omit" or "omitted" counts as a page count.

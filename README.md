@@ -76,10 +76,14 @@ eighths if your spreadsheet turns 3/8 into a date.
 Leave sums out of all the sheets. A row whose scene has "total" in it, in any case, is refused as a
 mistake, but a sum under another name, such as "All", is still read as a scene.
 
-Two stray quotes, such as ditto marks, make one cell of the rows between them, so a cell of several
-lines is refused if it looks like rows. That check has limits. It refuses some honest cells, such as
-a list of cast numbers in the breakdown, which you can put on one line. And it can miss a swallowed
-row that has a mistake of its own.
+Don't use ditto marks. A quote that opens a cell, with nothing but spaces between it and the next
+separator or the end of the line, is refused as one in any sheet. This also refuses an honest cell
+that begins with a separator or a line break, such as `", then wind"`, so begin it another way.
+
+Two other stray quotes, as in `"Cut` and `7"`, make one cell of all that's between them, so a cell
+of several lines is refused if it looks like rows. That check has limits. It refuses some honest
+cells, such as a list of cast numbers in the breakdown, which you can put on one line. And it can
+miss quotes that are on one row or in different columns, or a row that has a mistake of its own.
 
 A *pickup* is a scene that was completed on an earlier day, and an *added scene* is one that isn't
 in the script as it stands that day, and isn't a part. Neither earns credit. Marking a scene
@@ -105,6 +109,9 @@ revision is accepted that omits a scene the script doesn't have, or that leaves 
 **Rows of totals.** Every scene in the script, the revisions and the notes has passed the check for
 the word "total". That the check finds the word in any case, and that such a row stops the report,
 is only tested.
+
+**Ditto marks.** No sheet that a report is made from has one, going by the separator that it's read
+with. Choosing that separator, and the line that the message names, are only tested.
 
 **The parts,** on the report's day and on earlier ones:
 - A name is a part just when it's a scene's number, "PT" and perhaps digits, with or without a space
@@ -160,8 +167,8 @@ is only tested.
 - The email is from the sender and to all of the producers that were read from production.txt.
 
 ## What's only tested
-- Forming the files' paths, reading a sheet's rows, page counts and "omit", noticing stray quotes,
-  and reading production.txt.
+- Forming the files' paths, reading a sheet's rows, page counts and "omit", noticing other stray
+  quotes, and reading production.txt.
 - The rest of the wording: the subject and heading, the counts of completed scenes, descriptions,
   remarks, a scene's status and credit so far, and the lines of added scenes, pickups and revisions.
   Whole reports are compared with a simple model on generated shoots, with and without revisions and

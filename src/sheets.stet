@@ -92,6 +92,8 @@ fn read_rows(text: Str, sheet: Sheet) -> List<Row> {
   claim if succeeds { is_free_of_dittos(text, separator_of(text, sheet)) }
 
   separator = separator_of(text, sheet)
+  check_for_dittos(text.trim_prefix("\u{feff}"), separator, sheet)
+
   var reader = csv.reader(text, separator), rows = List<Row>()
   headings = (next_cells(edit reader, separator, sheet) else []).map(cell => cell.lower_ascii())
   check_headings(headings, sheet)
@@ -107,6 +109,44 @@ fn read_rows(text: Str, sheet: Sheet) -> List<Row> {
   }
 
   rows
+}
+
+// To a CSV reader, a ditto mark opens a cell that runs on to the next quote, wherever that is.
+fn check_for_dittos(text: Str, separator: csv.Separator, sheet: Sheet) {
+  ditto = find_ditto(text, separator) else return
+
+  // Reading as far as the mark finds where its row begins, or else a stray quote before it.
+  readable = text.first_bytes(ditto) + "ditto"
+  var reader = csv.reader(readable, separator), line = 1
+  while next_cells(edit reader, separator, sheet) is not none { line = reader.line }
+  fail Mistake {
+    line,
+    message: "a quote by itself looks like a ditto mark, so write out what it stands for",
+  }
+}
+
+fn find_ditto(text: [u8], separator: u8) -> Int? {
+  claim match result {
+    some(first) => is_ditto(text, first, separator)
+      and every at in 0..first { not is_ditto(text, at, separator) }
+    none => every at: Int { not is_ditto(text, at, separator) }
+  }
+
+  var is_quoted = false
+  for at, byte in text {
+    invariant is_quoted == (text[..at].count(earlier => earlier == '"') % 2 == 1)
+    invariant every earlier in 0..at { not is_ditto(text, earlier, separator) }
+
+    if byte != '"' { continue }
+    if not is_quoted and (at == 0 or text[at - 1] == separator or text[at - 1] == '\n') {
+      next = text.get(text.skip(at + 1, " ")) else return at
+      if next == separator or line_breaks.has(next) { return at }
+    }
+
+    is_quoted = not is_quoted
+  }
+
+  none
 }
 
 // The headings settle it. The guess only serves to explain what's wrong with them.
@@ -139,7 +179,7 @@ fn next_cells(edit reader: csv.Reader, separator: csv.Separator, sheet: Sheet) -
   none
 }
 
-// Two stray quotes, such as ditto marks, make one valid cell of everything between them. Unlike a
+// Two stray quotes, as in `"Cut` and `7"`, make one valid cell of everything between them. Unlike a
 // remark of several lines, it then has a row's page count, and in the notes its yes or no.
 fn holds_a_row(cell: Str, separator: csv.Separator, sheet: Sheet) -> Bool {
   lines = cell.split_in(line_breaks)

@@ -97,6 +97,17 @@ test "two ditto marks don't swallow the row between them" {
   expect breakdown_mistake("scene,eighths,description\n1,19,KITCHEN\n2,4,\"\n3,12,\"\n")?.line == 3
 }
 
+test "a quote that's left open doesn't swallow the row of a later inch mark" {
+  message = "a quote seems to take in the next row, so remove it or put its cell on one line"
+  swallowed = Mistake { line: 2, message }
+  expect notes_mistake("3,1,no,\"Cut\n4,2,no,Rig at 7\"\n") == swallowed
+  expect breakdown_mistake("scene,eighths,description\n2,4,\"HALL\n3,12,Rig at 7\"\n") == swallowed
+
+  // This row has no number for its length, so only its "omit" gives it away.
+  expect revision_mistake("scene,pages,description\n2A,omit,\"Cut\n2B,omit,Rig at 7\"\n")
+    == swallowed
+}
+
 test "a remark of several lines may list numbers" {
   day = day_of("scene,pages,complete,remarks\n3,1,no,\"Print takes\n1, 2, 5\"\n")
   expect day.notes["3"].remarks == ["Print takes 1, 2, 5"]
@@ -288,7 +299,6 @@ test "only a revision may omit a scene" {
   expect notes_mistake("1,omit,no")?.line == 2
 }
 
-// The swallowed row has no number in it, so only its "omit" gives it away.
 test "two ditto marks don't swallow a row that omits its scene" {
   expect revision_mistake("scene,pages,description\n2A,omit,\"\n2B,omit,\"\n")?.line == 2
 }
