@@ -1540,3 +1540,58 @@ test "quotes that aren't ditto marks are read" with scenarios {
     """
   expect_run(files, "--preview", CommandResult { stdout })
 }
+
+fn gap_warning(before: Str, after: Str) -> Text {
+  "dpr: nothing is dated between {before} and {after}, so check the year\n"
+}
+
+test "notes with last year's date still get a report, but with a warning" with scenarios {
+  files = [
+    ("breakdown.csv", short_script),
+    ("notes/2027-01-04.csv", "scene,pages,complete\n4,1,no\n"),
+    ("notes/2027-01-05.csv", "scene,pages,complete\n3,1,no\n"),
+    ("notes/2026-01-06.csv", "scene,pages,complete\n4A,1,yes\n"),
+  ]
+  stdout = """
+    Home
+    Daily progress report
+    Day 3, Tuesday 5 January 2027
+
+    PAGES
+    Today: 1 0/8
+    Before today: 2 0/8
+    Shot so far: 3 0/8
+    Remaining: 3 1/8
+    Script total: 6 1/8
+
+    SCENES
+    Completed today: 0
+    Completed so far: 1 of 3
+
+    TODAY'S SCENES
+    Scene 3
+      Shot 1 0/8, credited 1 0/8. Not complete, at 1 0/8 of 1 4/8.
+
+    ADDED SCENES (not in the breakdown, so no credit)
+    None
+
+    PICKUPS (completed on an earlier day, so no credit)
+    None
+
+    """
+  stderr = gap_warning("2026-01-06", "2027-01-04")
+  expect_run(files, "--preview", CommandResult { stdout, stderr })
+}
+
+test "a revision with last year's date is warned of, before anything else is" with scenarios {
+  with_shoot(() => {
+    write_revision("2026-01-05", "2,1")
+    write_file("film/notes/2027-01-05.csv", "scene,pages,complete\n1pt,1,yes\n9,1,no\n")
+    expect run_command("film --edit --out day.eml") == CommandResult {
+      stderr: gap_warning("2026-01-05", "2027-01-04")
+        + added_warning("9")
+        + part_warning("1")
+        + unchanged_warning,
+    }
+  })
+}
