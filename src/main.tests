@@ -1595,3 +1595,45 @@ test "a revision with last year's date is warned of, before anything else is" wi
     }
   })
 }
+
+// How long after the previous date a file is dated.
+table Wait       | days: Int | is_warned_of: Bool {
+  overnight      | 1         | false
+  three_months   | 91        | false
+  longest_silent | 180       | false
+  a_day_longer   | 181       | true
+  a_year         | 364       | true
+  a_century      | 36_500    | true
+}
+
+type Dated = notes | revision | both
+
+test "each gap of over 180 days up to the report's date is warned of, earliest first" (
+  files: List<(Wait, Dated)>,
+) with scenarios {
+  with_shoot(() => {
+    remove_file("film/notes/2027-01-04.csv")
+    remove_file("film/notes/2027-01-05.csv")
+
+    var date = time.Date.of(2026, 1, 6) else panic("that's a date")
+    var stderr = "", warnings = Map<Text, Text>()
+    for at, (wait, dated) in files.first_items(12) {
+      previous = date
+      date = previous.plus_days(wait.days) else panic("twelve centuries fit")
+      if at > 0 and wait.is_warned_of { stderr.add(gap_warning("{previous}", "{date}")) }
+      if dated != :notes { write_revision("{date}", "") }
+      if dated != :revision {
+        write_file("film/notes/{date}.csv", "scene,pages,complete\n")
+        warnings["{date}"] = stderr
+      }
+    }
+
+    for day, expected in warnings {
+      expect run_command("film --date {day} --out day.eml") == CommandResult { stderr: expected }
+    }
+
+    if warnings.values().last() is some(latest) {
+      expect run_command("film --out day.eml") == CommandResult { stderr: latest }
+    }
+  })
+}
