@@ -35,6 +35,8 @@ None.
 - With no `--date`, the report is for the latest day that has notes, whatever the clock says.
 - A day's number counts the files in notes/ up to its date. A file with only headings is a day on
   which nothing was shot.
+- A gap of more than 180 days is warned of at every report from then on, earliest first and before
+  any other warning. A file with no rows counts as dated. A run that exits with 2 gives no warning.
 - A file in notes/ or revisions/ that isn't named like 2027-01-04.csv is refused, whichever day is
   asked for, apart from hidden files and those that begin with `~$` or end with `~`.
 - An iCloud placeholder is named exactly like .2027-01-04.csv.icloud. It's ignored beside that day's

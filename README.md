@@ -70,6 +70,12 @@ or lengthening a scene credits nothing that was shot earlier, and a completed sc
 Each report lists the revisions since the previous day with notes, and doesn't read later ones. One
 up to its date that's only in iCloud stops it, as a day's notes do.
 
+Check the date in each file's name, since last year's puts it before the whole shoot. Wherever more
+than 180 days pass with no notes and no revision, up to the report's date, the command warns on
+standard error. A long break can be real, so it still writes the report. Other wrong dates go
+unnoticed. A revision that's dated on or before a day already reported changes "Before today" in the
+next report, without being listed there.
+
 Any sheet may have a `pages` column (`2 3/8`, `3/8` or `2`) or an `eighths` column (`19`). Use
 eighths if your spreadsheet turns 3/8 into a date.
 
@@ -176,6 +182,7 @@ with. Choosing that separator, and the line that the message names, are only tes
 - That a shoot with no parts gets the same reports as before, word for word.
 - That a later revision, even one with a mistake, doesn't stop an earlier day's report.
 - Starting the editor, tidying what it saved, and that a save in Latin-1 or UTF-16 is noticed.
+- Finding the gaps of more than 180 days, on generated shoots.
 - Printing the warnings and the messages, such as the one that says which day to download.
 - Telling a real edit from a draft that was only saved again.
 - That the email decodes to the draft, and reaches its file whole. A separate mail reader decodes

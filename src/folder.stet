@@ -6,9 +6,11 @@ import time
 import ./credit
 import ./input { Mistake }
 import ./production { Production }
-import ./report { Report }
+import ./report { Gap, Report }
 import ./sheets
 import ./shoot { BadNotes, Event, Notes, Revision, Script }
+
+const longest_usual_gap_days = 180
 
 pub data BadFile { message: Text }
 
@@ -60,7 +62,8 @@ pub fn read_report(shoot: Path, title: Str, wanted: time.Date?) -> Report {
   dates = days_up_to(shoot, wanted)
   date = dates[dates.size - 1]
 
-  history = read_history(shoot, dates[..dates.size - 1], revisions_up_to(shoot, date))
+  revisions = revisions_up_to(shoot, date)
+  history = read_history(shoot, dates[..dates.size - 1], revisions)
   ledger = credit.replay(script, history) catch e {
     fail match e {
       credit.BadRevision(bad) =>
@@ -71,7 +74,19 @@ pub fn read_report(shoot: Path, title: Str, wanted: time.Date?) -> Report {
 
   notes = read_day(shoot, date)
   today = notes.by_scene(ledger.script) catch bad { fail mistake_in_notes(shoot, bad) }
-  Report { title, date, day_number: dates.size, ledger, today }
+  Report { title, date, day_number: dates.size, ledger, today, gaps: long_gaps(dates + revisions) }
+}
+
+// Returns them earliest first.
+fn long_gaps(take dates: List<time.Date>) -> List<Gap> {
+  dates.sort()
+  var gaps = List<Gap>()
+  for at in 1..dates.size {
+    (from, to) = (dates[at - 1], dates[at])
+    if to.day_number() - from.day_number() > longest_usual_gap_days { gaps.push(Gap { from, to }) }
+  }
+
+  gaps
 }
 
 // Returns the days with notes, of which the last is the one to report on.

@@ -48,6 +48,13 @@ fn check_out(out: cli.File, options: Options) {
   }
 }
 
+// Last year's date puts a file before the whole shoot, and looks just like a long break.
+fn warn_of_gaps(report: Report) {
+  for gap in report.gaps {
+    io.print_error("dpr: nothing is dated between {gap.from} and {gap.to}, so check the year")
+  }
+}
+
 // A mistyped scene number looks just like an added scene, and would lose its credit.
 fn warn_of_added_scenes(report: Report) {
   for number in report.scenes_in(:added) {
@@ -162,6 +169,7 @@ fn run(options: Options) {
     })
   }
 
+  warn_of_gaps(report)
   warn_of_added_scenes(report)
   warn_of_parts_done(report)
 

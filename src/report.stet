@@ -6,7 +6,17 @@ import ./pages { Eighths }
 import ./shoot { Day, Note, SceneNumber }
 
 // `ledger` is as it stood on the morning of `date`, and `today` has that day's notes.
-pub data Report { title: Text, date: time.Date, day_number: Size, ledger: Ledger, today: Day }
+pub data Report {
+  title: Text,
+  date: time.Date,
+  day_number: Size,
+  ledger: Ledger,
+  today: Day,
+  gaps: List<Gap> = [],
+}
+
+// A long time with no notes and no revisions. It gets a warning, and isn't in the report's text.
+pub data Gap { from: time.Date, to: time.Date }
 
 pub table Section | heading: Str {
   scenes          | "TODAY'S SCENES"
