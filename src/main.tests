@@ -1637,3 +1637,50 @@ test "each gap of over 180 days up to the report's date is warned of, earliest f
     }
   })
 }
+
+const misplaced_notes =
+  `this looks like a day's notes, since it has the heading "complete", so move it to notes/`
+
+// The breakdown has a "complete" column too, which is allowed.
+const notes_among_revisions = [
+  ("breakdown.csv", "scene,eighths,complete\n3,12\n4,29\n4A,8\n"),
+  ("notes/2027-01-04.csv", "scene,pages,complete\n4,3,no\n"),
+  ("revisions/2027-01-05.csv", "Scene,Pages,Complete\n4,2/8,no\n"),
+  ("notes/2027-01-06.csv", "scene,pages,complete\n3,1,no\n"),
+]
+
+test "a day's notes that are saved in revisions/ don't cut the script" with scenarios {
+  message = "film/revisions/2027-01-05.csv: {misplaced_notes}"
+  expect_run(notes_among_revisions, "--preview", refusal(message))
+}
+
+test "notes that are saved in revisions/ don't stop an earlier day's report" with scenarios {
+  stdout = """
+    Home
+    Daily progress report
+    Day 1, Monday 4 January 2027
+
+    PAGES
+    Today: 3 0/8
+    Before today: 0/8
+    Shot so far: 3 0/8
+    Remaining: 3 1/8
+    Script total: 6 1/8
+
+    SCENES
+    Completed today: 0
+    Completed so far: 0 of 3
+
+    TODAY'S SCENES
+    Scene 4
+      Shot 3 0/8, credited 3 0/8. Not complete, at 3 0/8 of 3 5/8.
+
+    ADDED SCENES (not in the breakdown, so no credit)
+    None
+
+    PICKUPS (completed on an earlier day, so no credit)
+    None
+
+    """
+  expect_run(notes_among_revisions, "--date 2027-01-04 --preview", CommandResult { stdout })
+}
