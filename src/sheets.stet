@@ -58,6 +58,9 @@ pub fn read_breakdown(text: Str) -> Script {
 pub fn read_revision(text: Str, date: time.Date) -> Revision {
   claim if succeeds { result.date == date }
   claim if succeeds { is_free_of_dittos(text, separator_of(text, :revision)) }
+  claim if succeeds {
+    last check_headings(headings, _) returned _ and not headings.has("complete")
+  }
 
   var revision = Revision.new(date)
   for row in read_rows(text, :revision) {

@@ -387,3 +387,26 @@ test "a stray quote doesn't make a ditto mark of an honest one after it" {
   expect notes_mistake("1,2,7\" no\n2,1,\"Rain,\"\n")
     == Mistake { line: 2, message: "{csv.ErrorKind.bare_quote.message()}" }
 }
+
+test "whatever can be read as a day's notes is never taken for a revision" (
+  layout: Layout,
+  capitals: [Bool; 8],
+  rows: List<Bool>,
+) {
+  var word = ""
+  for at, letter in "complete".bytes {
+    word.push_char(Char(if capitals[at] { letter.upper_ascii() } else { letter }))
+  }
+
+  heading = each(copy word, " {word} ", "\"{word}\"")
+  var sheet = layout.line(["scene", each("pages", "eighths"), "remarks"], heading)
+  for at, is_complete in rows {
+    sheet.add(layout.line(["{at}", "1", "Rain"], if is_complete { "yes" } else { "no" }))
+  }
+
+  expect day_of(sheet).notes.size == rows.size
+  expect revision_mistake(sheet) is some(mistake) and mistake.message.contains("a day's notes")
+
+  // Under any other heading, that column is ignored as before.
+  expect revision_of(sheet.replace(word, "{word}d")).changes.size == rows.size
+}
