@@ -22,7 +22,8 @@ None.
 12. A part's pages count once, for one scene, and never take it beyond its length.
 13. A part never completes its scene.
 14. A shoot whose notes have no parts gets the same reports as it did before there were parts.
-15. No report is made from a sheet that has a ditto mark.
+15. No report is made from a sheet that has a ditto mark, or from a revision with a `complete`
+    column.
 
 ## Other rules
 - Completing a scene credits only the pages noted as shot. A scene that's completed 3/8 short leaves
@@ -75,7 +76,8 @@ None.
 - The breakdown needs at least one scene, and can't list one twice. A length may be 0.
 - A fraction has to be in eighths, from 0/8 to 7/8. `complete` is yes, no, y or n, in either case.
 - Sheets may be separated by commas, semicolons, tabs or bars. Columns may be in any order, and
-  unknown ones are ignored. A stray quote, or a row that ends with CR alone, is a mistake.
+  unknown ones are ignored, apart from a revision's `complete`. A stray quote, or a row that ends
+  with CR alone, is a mistake.
 - Only plain spaces may follow a ditto mark, and only that sheet's own separator counts. A CR or the
   file's end ends its line too. The first mark is named, unless a stray quote comes before it.
 - A quoted cell may have several lines, but is refused if it looks like rows between two stray

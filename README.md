@@ -68,7 +68,8 @@ removes it. An empty description keeps the scene's own. A scene that's cut to le
 loses the excess, and an omitted one loses all of it, which the report shows as *taken back*. Adding
 or lengthening a scene credits nothing that was shot earlier, and a completed scene stays completed.
 Each report lists the revisions since the previous day with notes, and doesn't read later ones. One
-up to its date that's only in iCloud stops it, as a day's notes do.
+up to its date that's only in iCloud stops it, as a day's notes do. So does one with a `complete`
+heading, since it looks like a day's notes that were saved in the wrong folder.
 
 Check the date in each file's name, since last year's puts it before the whole shoot. Wherever more
 than 180 days pass with no notes and no revision, up to the report's date, the command warns on
@@ -111,6 +112,7 @@ unless `--date` asks for an earlier day. The script starts as the breakdown.
 named for a date up to its own, and from no later one. Each applies after the notes of earlier dates
 and before those of its own. None up to that date that has an iCloud placeholder is left out. No
 revision is accepted that omits a scene the script doesn't have, or that leaves it with no scenes.
+Nor is one with the heading "complete". That it's found in any case is only tested.
 
 **Rows of totals.** Every scene in the script, the revisions and the notes has passed the check for
 the word "total". That the check finds the word in any case, and that such a row stops the report,

@@ -198,6 +198,14 @@ fn holds_a_row(cell: Str, separator: csv.Separator, sheet: Sheet) -> Bool {
 }
 
 fn check_headings(headings: [Text], sheet: Sheet) {
+  if sheet == :revision and headings.has("complete") {
+    fail Mistake {
+      line: none,
+      message: "this looks like a day's notes, since it has the heading \"complete\", "
+        + "so move it to notes/",
+    }
+  }
+
   required: List<Str> = if sheet == :notes { ["scene", "complete"] } else { ["scene"] }
   for heading in required {
     if not headings.has(heading) {
