@@ -1684,3 +1684,31 @@ test "notes that are saved in revisions/ don't stop an earlier day's report" wit
     """
   expect_run(notes_among_revisions, "--date 2027-01-04 --preview", CommandResult { stdout })
 }
+
+fn refusal_of_recipients(typed: Str) -> CommandResult {
+  CommandResult {
+    exit_code: 1,
+    stderr: "dpr: here is your draft:\n{typed}\ndpr: recipients go in production.txt, "
+      + "and the draft has a To:, Cc: or Bcc: line at its top, so nothing was written\n",
+  }
+}
+
+test "a Bcc: line under the subject is refused and printed, and not shown to everyone"
+    with scenarios {
+  command = "film --edit --out day.eml " + each("", "--preview")
+  with_shoot(() => {
+    typed = "Subject: Home\nBcc: bond@example.com\n\nWe wrapped.\n"
+    write_file("typed", typed)
+    write_file("day.eml", "yesterday's")
+    expect run_command(command) == refusal_of_recipients(typed)
+    expect read_file("day.eml") == "yesterday's"
+  })
+}
+
+test "a title that looks like a To: line doesn't stop an edit" with scenarios {
+  with_shoot(() => {
+    write_file("film/production.txt", production_txt.replace("Home", "To: Sir"))
+    expect run_command("film --edit --out day.eml") == CommandResult { stderr: unchanged_warning }
+    expect text_of(read_file("day.eml") else "").starts_with("To: Sir\n")
+  })
+}
