@@ -1712,3 +1712,39 @@ test "a title that looks like a To: line doesn't stop an edit" with scenarios {
     expect text_of(read_file("day.eml") else "").starts_with("To: Sir\n")
   })
 }
+
+table DraftLine | text: Str               | is_recipient: Bool {
+  empty         | ""                      | false
+  spaces        | " \t\u{a0}"             | false
+  subject       | "Subject: To: all"      | false
+  today         | "Today: 2 3/8"          | false
+  no_colon      | "To the producers"      | false
+  mention       | "Ask to: cc: Bond"      | false
+  to            | "To: press@example.com" | true
+  bare_to       | "tO:"                   | true
+  cc            | "CC:bond@example.com"   | true
+  bcc           | "bcc: Zoë"              | true
+}
+
+test "a draft is refused just when its first paragraph names a recipient" (
+  resave: Resave,
+  lines: List<DraftLine>,
+) with scenarios {
+  paragraphs = lines.split_where(line => line is :empty | :spaces)
+  is_refused = paragraphs.first_where(paragraph => not paragraph.is_empty()) is some(first)
+    and first.any(line => line.is_recipient)
+  typed = resave.apply(lines.map(line => "{line.text}\n").join("") + "\nWe wrapped.\n")
+  with_shoot(() => {
+    write_file("typed", typed)
+    result = run_command("film --edit --out day.eml")
+    if is_refused {
+      // A terminal isn't sent a CR by itself.
+      printed = if resave.line_ending == :cr { typed.replace("\r", `\x0d`) } else { copy typed }
+      expect result == refusal_of_recipients(printed)
+      expect read_file("day.eml") is none
+    } else {
+      expect result == CommandResult {}
+      expect text_of(read_file("day.eml") else "").ends_with("We wrapped.\n")
+    }
+  })
+}

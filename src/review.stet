@@ -13,6 +13,22 @@ pub type Abandoned =
 
 pub data Reviewed { draft: Draft, is_unchanged: Bool }
 
+spec fn is_recipient_line(line: [u8]) -> Bool {
+  lowered = line.lower_ascii()
+  lowered.starts_with("to:") or lowered.starts_with("cc:") or lowered.starts_with("bcc:")
+}
+
+// No paragraph has ended before this line.
+spec fn is_near_the_top(lines: [Str], at: Int) -> Bool {
+  every later in 0..at {
+    every earlier in 0..later { lines[earlier].is_blank() or not lines[later].is_blank() }
+  }
+}
+
+spec fn has_recipient_at_the_top(lines: [Str]) -> Bool {
+  any at, line in lines { is_recipient_line(line) and is_near_the_top(lines, at) }
+}
+
 pub fn in_editor(draft: Draft) -> Reviewed {
   claim before user.any_editor(text, _, _) { text == to_text(draft).replace("\u{fffd}", "?") }
 
@@ -30,6 +46,12 @@ pub fn in_editor(draft: Draft) -> Reviewed {
   // std/user puts U+FFFD for each byte that it can't read, so such text may not be what was typed.
   claim if succeeds {
     last user.any_editor returned :saved(text) and not text.contains("\u{fffd}")
+  }
+
+  // A To:, Cc: or Bcc: line in the first paragraph would be mailed as text, for everyone to read.
+  claim if succeeds {
+    last user.any_editor returned :saved(text)
+      and not has_recipient_at_the_top(input.plain_text(text).lines())
   }
 
   // A save is only turned down for that, for a NUL, or if no report is left.
