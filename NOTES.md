@@ -24,6 +24,7 @@ None.
 14. A shoot whose notes have no parts gets the same reports as it did before there were parts.
 15. No report is made from a sheet that has a ditto mark, or from a revision with a `complete`
     column.
+16. No email is written from a draft whose first paragraph has a `To:`, `Cc:` or `Bcc:` line.
 
 ## Other rules
 - Completing a scene credits only the pages noted as shot. A scene that's completed 3/8 short leaves
@@ -91,6 +92,8 @@ None.
 - A draft counts as unchanged, and gets the warning, if only its line endings, a byte-order mark,
   the subject's spacing or the empty line after it differ. Removing the subject is an edit.
 - If the draft's `Subject:` line is removed or blank, the usual one is used.
+- A draft with a `To:`, `Cc:` or `Bcc:` line in its first paragraph is refused with `--preview` too.
+  A line of only spaces is blank. One that's indented, or has a space before its colon, is text.
 - If the editor fails after saving, the message says where the changes are. If the email can't be
   saved after an edit, the draft is printed on standard error.
 - An edit that isn't saved as UTF-8 is refused, and printed on standard error without its accents.

@@ -19,8 +19,14 @@ a window of its own has to wait until you close it, as with `EDITOR='code --wait
 editor without a change approves the draft, and the email is written. An editor that doesn't wait
 looks just the same, so the command then warns on standard error that the draft is unchanged.
 
-It exits with 1 if the edit was given up or failed, 2 for a mistake in the files or the options, and
-3 if the email couldn't be saved. If it prints to a pipe that's been closed, it exits with 141.
+Recipients go in production.txt, and they all see each other's addresses. A draft is refused if a
+line of its first paragraph, which is normally just the subject, begins with `To:`, `Cc:` or `Bcc:`,
+in any case. It's then printed on standard error, so that no typing is lost. Such a line further
+down is ordinary text: everyone reads it, and its address gets no copy.
+
+It exits with 1 if the edit was given up, refused or failed, 2 for a mistake in the files or the
+options, and 3 if the email couldn't be saved. If it prints to a pipe that's been closed, it exits
+with 141.
 
 ## A shoot's folder
 Copy example/ to start. The files are UTF-8, and the command never changes them.
@@ -164,6 +170,7 @@ with. Choosing that separator, and the line that the message names, are only tes
   that you saved: a `Subject:` line at the top gives its subject, and the rest, less one empty line,
   is its text. Tidying the line endings and the subject's spaces is only tested.
 - An edit is refused if it has a replacement character, which is the sign of text that isn't UTF-8.
+  So is one with a line in its first paragraph that begins with `To:`, `Cc:` or `Bcc:`, in any case.
   Otherwise it's refused only for a NUL, or if no text is left.
 - The output is exactly the email that the mail library made from the draft, or with `--preview` the
   draft's text. Without `--edit`, the draft is the report. That all of the output reaches its file
@@ -184,6 +191,7 @@ with. Choosing that separator, and the line that the message names, are only tes
 - That a shoot with no parts gets the same reports as before, word for word.
 - That a later revision, even one with a mistake, doesn't stop an earlier day's report.
 - Starting the editor, tidying what it saved, and that a save in Latin-1 or UTF-16 is noticed.
+- Printing a draft that was refused.
 - Finding the gaps of more than 180 days, on generated shoots.
 - Printing the warnings and the messages, such as the one that says which day to download.
 - Telling a real edit from a draft that was only saved again.

@@ -84,6 +84,8 @@ fn explain(abandoned: review.Abandoned) -> Text {
     :left_in(file) => "the editor ended with an error and left your changes in {file}"
     :emptied => "the draft is empty"
     :not_utf8(_) => "the editor didn't save the draft as UTF-8"
+    :has_recipients(_) =>
+      "recipients go in production.txt, and the draft has a To:, Cc: or Bcc: line at its top"
   }
 }
 
@@ -176,7 +178,7 @@ fn run(options: Options) {
   var draft = Draft { subject: report.subject(), body: report.body() }
   if options.review {
     reviewed = review.in_editor(draft) catch e {
-      if e is review.Abandoned(:not_utf8(text)) { print_lost_draft(text) }
+      if e is review.Abandoned(:not_utf8(text) | :has_recipients(text)) { print_lost_draft(text) }
       fail Failure.abandoned(match e {
         review.Abandoned(why) => explain(why)
         io.Error(unsaved) => "the draft couldn't be edited ({unsaved.unquoted()})"

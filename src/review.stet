@@ -10,6 +10,7 @@ pub type Abandoned =
   | left_in(file: Text)
   | emptied
   | not_utf8(text: Text)
+  | has_recipients(text: Text)
 
 pub data Reviewed { draft: Draft, is_unchanged: Bool }
 
@@ -54,10 +55,11 @@ pub fn in_editor(draft: Draft) -> Reviewed {
       and not has_recipient_at_the_top(input.plain_text(text).lines())
   }
 
-  // A save is only turned down for that, for a NUL, or if no report is left.
+  // A save is only turned down for those, for a NUL, or if no report is left.
   claim if last user.any_editor returned :saved(text) {
     succeeds
       or text.contains("\u{fffd}")
+      or has_recipient_at_the_top(input.plain_text(text).lines())
       or text.contains("\u{0}")
       or from_text(text, draft.subject) is none
   }
@@ -69,6 +71,8 @@ pub fn in_editor(draft: Draft) -> Reviewed {
   shown = to_text(draft).replace("\u{fffd}", "?")
   match user.any_editor(shown, io.temp_folder(), ".txt") {
     :saved(text) if is_garbled(text) => fail Abandoned.not_utf8(text.replace("\u{0}", ""))
+    :saved(text) if begins_with_recipients(input.plain_text(text).lines()) =>
+      fail Abandoned.has_recipients(text)
     :saved(text) => Reviewed {
       draft: from_text(text, draft.subject) else fail Abandoned.emptied,
       is_unchanged: reads_the_same(text, shown),
@@ -89,6 +93,19 @@ pub fn to_text(draft: Draft) -> Text {
 // UTF-16 can pass for UTF-8, but with a NUL beside each plain letter.
 fn is_garbled(saved: Str) -> Bool { saved.contains("\u{fffd}") or saved.contains("\u{0}") }
 
+fn begins_with_recipients(lines: [Str]) -> Bool {
+  claim result == has_recipient_at_the_top(lines)
+
+  start = lines.find_where(line => not line.is_blank()) else return false
+  for line in lines[start..] {
+    if line.is_blank() { break }
+    lowered = line.lower_ascii()
+    if ["to:", "cc:", "bcc:"].any(label => lowered.starts_with(label)) { return true }
+  }
+
+  false
+}
+
 // With no usual subject to fall back on, removing the subject counts as a change.
 fn reads_the_same(saved: Str, shown: Str) -> Bool { from_text(saved, "") == from_text(shown, "") }
 
@@ -96,7 +113,7 @@ spec fn has_subject_line(text: Str) -> Bool {
   text.size >= 8 and text.bytes[..8].equals_no_case_ascii("subject:")
 }
 
-// Returns none if no report is left. Any other text is accepted, so that no edit is thrown away.
+// Returns none if no report is left. Any other text makes a draft, so that no edit is thrown away.
 fn from_text(saved: Str, usual_subject: Str) -> Draft? {
   spec typed_text = input.plain_text(saved)
   spec top = typed_text.cut('\n').0
