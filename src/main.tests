@@ -1748,3 +1748,53 @@ test "a draft is refused just when its first paragraph names a recipient" (
     }
   })
 }
+
+const remarks_warning =
+  "dpr: only a column headed \"remarks\" goes into the report, and this day's notes have none\n"
+
+test "remarks under another heading are left out, but with a warning" with scenarios {
+  files = [
+    ("breakdown.csv", short_script),
+    ("notes/2027-01-04.csv", "scene,pages,complete,notes\n3,1,no,Lost an hour to rain\n"),
+  ]
+  stdout = """
+    Home
+    Daily progress report
+    Day 1, Monday 4 January 2027
+
+    PAGES
+    Today: 1 0/8
+    Before today: 0/8
+    Shot so far: 1 0/8
+    Remaining: 5 1/8
+    Script total: 6 1/8
+
+    SCENES
+    Completed today: 0
+    Completed so far: 0 of 3
+
+    TODAY'S SCENES
+    Scene 3
+      Shot 1 0/8, credited 1 0/8. Not complete, at 1 0/8 of 1 4/8.
+
+    ADDED SCENES (not in the breakdown, so no credit)
+    None
+
+    PICKUPS (completed on an earlier day, so no credit)
+    None
+
+    """
+  expect_run(files, "--preview", CommandResult { stdout, stderr: remarks_warning })
+}
+
+test "the warning about remarks follows those about scenes, and only on its own day"
+    with scenarios {
+  with_shoot(() => {
+    write_file("film/notes/2027-01-04.csv", "scene,pages,complete,notes\n1pt,1,y,Rain\n9,1,n,Sun\n")
+    expect run_command("film --date 2027-01-04 --edit --out day.eml") == CommandResult {
+      stderr: added_warning("9") + part_warning("1") + remarks_warning + unchanged_warning,
+    }
+
+    expect run_command("film --out day.eml") == CommandResult {}
+  })
+}
