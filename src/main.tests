@@ -1798,3 +1798,42 @@ test "the warning about remarks follows those about scenes, and only on its own 
     expect run_command("film --out day.eml") == CommandResult {}
   })
 }
+
+table Heading | text: Str {
+  remarks     | " Remarks"
+  notes       | "notes"
+  description | "description"
+  unnamed     | ""
+  blank       | " "
+}
+
+table Cell | text: Str {
+  empty    | ""
+  spaces   | " \u{a0}"
+  quotes   | "\"\""
+  rain     | "Rain"
+}
+
+test "notes with no remarks column are warned of just when another column has text" (
+  headings: [Heading; 3],
+  rows: List<[Cell; 3]>,
+) with scenarios {
+  // A sheet may have any number of unnamed columns, but can't repeat a name.
+  var columns = List<Heading>()
+  for heading in headings {
+    columns.push(if columns.has(heading) { Heading.unnamed } else { heading })
+  }
+
+  count = each("Pages", "eighths")
+  var notes = "{columns[0].text},scene,{columns[1].text},{count},{columns[2].text},COMPLETE\n"
+  for row in rows {
+    notes.add("{row[0].text},1,{row[1].text},1,{row[2].text},no\n")
+  }
+
+  is_warned = not columns.has(:remarks) and rows.any(row => row.has(:rain))
+  with_shoot(() => {
+    write_file("film/notes/2027-01-05.csv", notes)
+    expect run_command("film --out day.eml")
+      == CommandResult { stderr: if is_warned { remarks_warning } else { "" } }
+  })
+}
