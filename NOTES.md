@@ -58,6 +58,8 @@ None.
 - A part of a scene that was completed on an earlier day is a pickup of that scene.
 - A part's "yes" on the report's day gets one warning for its scene, even for a pickup, unless that
   day's notes also say "yes" for the plain number. These come after the added scenes' warnings.
+- The warning about remarks comes once, after those about scenes. Text in a column with no heading
+  counts, and a cell of only spaces doesn't. Even an empty `remarks` column silences it.
 - Scene numbers ignore case and the spaces around them, and are otherwise exact, so 07 isn't 7.
   Each of the day's added scenes gets a warning, in case it's a slip.
 - Each day is credited against the breakdown with the revisions up to that day. Editing the

@@ -49,6 +49,10 @@ since the totals are worked out from them each time. To correct a day, change it
     1,2 3/8,yes
     2,3/8,no,Rain after lunch
 
+Only a column headed `remarks` goes into the report. If the notes of the report's day have none, and
+there's text in a column other than the scene, its pages and `complete`, the command warns on
+standard error.
+
 When only part of a scene is shot, note it as `4pt`, `4 PT`, `4pt2` or `4 pt 2`. Its pages are
 credited to scene 4, up to the scene's length, and are listed in that scene's entry. A "yes" on a
 part leaves the scene open, so to complete it, note plain `4` with "yes". If only a part says "yes"
@@ -192,7 +196,8 @@ with. Choosing that separator, and the line that the message names, are only tes
 - That a later revision, even one with a mistake, doesn't stop an earlier day's report.
 - Starting the editor, tidying what it saved, and that a save in Latin-1 or UTF-16 is noticed.
 - Printing a draft that was refused.
-- Finding the gaps of more than 180 days, on generated shoots.
+- Finding the gaps of more than 180 days, and noticing remarks under another heading. Both are tried
+  on generated shoots.
 - Printing the warnings and the messages, such as the one that says which day to download.
 - Telling a real edit from a draft that was only saved again.
 - That the email decodes to the draft, and reaches its file whole. A separate mail reader decodes

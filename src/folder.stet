@@ -74,7 +74,15 @@ pub fn read_report(shoot: Path, title: Str, wanted: time.Date?) -> Report {
 
   notes = read_day(shoot, date)
   today = notes.by_scene(ledger.script) catch bad { fail mistake_in_notes(shoot, bad) }
-  Report { title, date, day_number: dates.size, ledger, today, gaps: long_gaps(dates + revisions) }
+  Report {
+    title,
+    date,
+    day_number: dates.size,
+    ledger,
+    today,
+    gaps: long_gaps(dates + revisions),
+    may_hide_remarks: notes.may_hide_remarks,
+  }
 }
 
 // Returns them earliest first.

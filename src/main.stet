@@ -69,6 +69,14 @@ fn warn_of_parts_done(report: Report) {
   }
 }
 
+fn warn_of_hidden_remarks(report: Report) {
+  if report.may_hide_remarks {
+    io.print_error(
+      `dpr: only a column headed "remarks" goes into the report, and this day's notes have none`
+    )
+  }
+}
+
 // An editor that returns at once looks just like an approval, and what's typed in it would be lost.
 fn warn_of_unchanged_draft() {
   io.print_error(
@@ -174,6 +182,7 @@ fn run(options: Options) {
   warn_of_gaps(report)
   warn_of_added_scenes(report)
   warn_of_parts_done(report)
+  warn_of_hidden_remarks(report)
 
   var draft = Draft { subject: report.subject(), body: report.body() }
   if options.review {

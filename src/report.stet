@@ -12,10 +12,12 @@ pub data Report {
   day_number: Size,
   ledger: Ledger,
   today: Day,
+  // These get warnings, and aren't in the report's text.
   gaps: List<Gap> = [],
+  may_hide_remarks: Bool = false,
 }
 
-// A long time with no notes and no revisions. It gets a warning, and isn't in the report's text.
+// A long time with no notes and no revisions.
 pub data Gap { from: time.Date, to: time.Date }
 
 pub table Section | heading: Str {

@@ -7,7 +7,8 @@ import ./input { Mistake }
 import ./pages { Eighths }
 import ./shoot { Change, Note, NoteRow, Notes, Revision, Scene, SceneNumber, Script }
 
-// A row's cells by their headings. It has every heading, even if the row was cut short.
+// A row's cells by their headings. It has every heading, even if the row was cut short. The cells
+// of any columns with no heading are joined, under "".
 type Row { line: Int, cells: Map<Text, Text> }
 
 type Sheet = breakdown | revision | notes
@@ -86,6 +87,7 @@ pub fn read_notes(text: Str, date: time.Date) -> Notes {
     var note = Note { shot: row.page_count(), is_complete: row.is_complete() }
     if not row.cell("remarks").is_empty() { note.remarks.push(row.cell("remarks")) }
     notes.add(NoteRow { line: row.line, name, note })
+    if row.may_hide_remarks() { notes.may_hide_remarks = true }
   }
 
   notes
@@ -103,7 +105,10 @@ fn read_rows(text: Str, sheet: Sheet) -> List<Row> {
 
   while next_cells(edit reader, separator, sheet) is some(cells) {
     var row = Row { line: reader.line, cells: Map() }
-    for at, heading in headings { row.cells[heading] = cells.get(at) else "" }
+    for at, heading in headings {
+      row.cells.get_or_insert(heading, "").add(cells.get(at) else "")
+    }
+
     if cells.size > headings.size {
       fail row.mistake("there are more cells than headings, so a comma may need quotes around it")
     }
@@ -261,6 +266,13 @@ fn says_omit(text: Str) -> Bool { text.lower_ascii() is "omit" | "omitted" }
 fn Row.is_complete(self) -> Bool {
   parse_yes_or_no(@cell("complete"))
     else fail @mistake("expected yes or no under \"complete\", not \"{@cell("complete")}\"")
+}
+
+fn Row.may_hide_remarks(self) -> Bool {
+  if @cells.has("remarks") { return false }
+  @cells.any((heading, cell) => {
+    not cell.is_empty() and heading is not "scene" | "pages" | "eighths" | "complete"
+  })
 }
 
 fn parse_yes_or_no(text: Str) -> Bool? {

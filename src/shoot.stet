@@ -22,7 +22,12 @@ pub data Note { shot: Eighths, is_complete: Bool, remarks: List<Text> = [] }
 pub data NoteRow { line: Int, name: Text, note: Note }
 
 // A day's notes as they were written, in the order of its file.
-pub type Notes { pub readonly date: time.Date, pub readonly rows: List<NoteRow> }
+pub type Notes {
+  pub readonly date: time.Date,
+  pub readonly rows: List<NoteRow>,
+  // There's no remarks column, but there's text in a column that isn't read.
+  pub may_hide_remarks: Bool = false,
+}
   claim every row in @rows { not names_a_total(row.name) }
 
 pub data BadNotes { date: time.Date, mistake: Mistake }
