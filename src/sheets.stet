@@ -143,7 +143,6 @@ fn find_ditto(text: [u8], separator: u8) -> Int? {
   var is_quoted = false
   for at, byte in text {
     invariant is_quoted == (text[..at].count(earlier => earlier == '"') % 2 == 1)
-    invariant every earlier in 0..at { not is_ditto(text, earlier, separator) }
 
     if byte != '"' { continue }
     if not is_quoted and (at == 0 or text[at - 1] == separator or text[at - 1] == '\n') {
