@@ -1638,8 +1638,8 @@ test "each gap of over 180 days up to the report's date is warned of, earliest f
   })
 }
 
-const misplaced_notes =
-  `this looks like a day's notes, since it has the heading "complete", so move it to notes/`
+const misplaced_notes = `this looks like a day's notes, since it has the heading "complete", `
+  + "so move it to notes/ or else remove that column"
 
 // The breakdown has a "complete" column too, which is allowed.
 const notes_among_revisions = [

@@ -206,7 +206,7 @@ fn check_headings(headings: [Text], sheet: Sheet) {
     fail Mistake {
       line: none,
       message: "this looks like a day's notes, since it has the heading \"complete\", "
-        + "so move it to notes/",
+        + "so move it to notes/ or else remove that column",
     }
   }
 
