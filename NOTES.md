@@ -83,6 +83,7 @@ None.
   with CR alone, is a mistake.
 - Only plain spaces may follow a ditto mark, and only that sheet's own separator counts. A CR or the
   file's end ends its line too. The first mark is named, unless a stray quote comes before it.
+  One among the headings can hide the separator, and is then refused as a stray quote.
 - A quoted cell may have several lines, but is refused if it looks like rows between two stray
   quotes: split at the separator, it has a page count, and in the notes also a yes or no. In a
   revision, "omit" or "omitted" counts as a page count.
