@@ -12,21 +12,26 @@ const production_txt = """
   To: lee@example.com
   """
 
-fn with_shoot(scene: fn()) {
+// Runs `scene` on a machine whose folder film/ has production.txt and these files, and no others.
+fn with_shoot(files: [(Str, Str)], scene: fn()) {
+  all_files = [("production.txt", production_txt)] + files
+  placed = all_files.map(((name, text)) => ("film/{name}", text))
   scenarios.run(
     main,
     autostart: false,
     settings: ["EDITOR=vi"],
-    files: [
-      ("film/production.txt", production_txt),
-      ("film/breakdown.csv", "scene,eighths\n1,19\n2,4\n"),
-      ("film/notes/2027-01-04.csv", "scene,pages,complete\n1,1,no\n"),
-      ("film/notes/2027-01-05.csv", "scene,pages,complete\n1,2,yes\n"),
-    ],
+    files: placed.map(((path, text)) => (path[..], text.bytes)),
     other_programs: _ => fake_editor(),
     scene,
   )
 }
+
+// The files of a shoot with no slips, for a test that needs none in particular.
+const two_days = [
+  ("breakdown.csv", "scene,eighths\n1,19\n2,4\n"),
+  ("notes/2027-01-04.csv", "scene,pages,complete\n1,1,no\n"),
+  ("notes/2027-01-05.csv", "scene,pages,complete\n1,2,yes\n"),
+]
 
 // Copies the draft to the file "shown". Then it saves the file "typed" over the draft, if there is
 // one, and ends with an error if there's a file "quit".
@@ -46,7 +51,7 @@ fn refusal(message: Str) -> CommandResult {
 }
 
 test "the latest day is reported, and running again changes nothing" with scenarios {
-  with_shoot(() => {
+  with_shoot(two_days, () => {
     first = run_command("film --preview")
     expect first.stdout.contains("Day 2, Tuesday 5 January 2027\n")
     expect first.stdout.contains("Today: 1 3/8\nBefore today: 1 0/8\nShot so far: 2 3/8\n")
@@ -55,7 +60,7 @@ test "the latest day is reported, and running again changes nothing" with scenar
 }
 
 test "an earlier day's report doesn't depend on later notes" with scenarios {
-  with_shoot(() => {
+  with_shoot(two_days, () => {
     write_file("film/notes/2027-01-05.csv", "half typed")
     printed = run_command("film --preview --date 2027-01-04").stdout
     expect printed.contains("Day 1, Monday 4 January 2027\n")
@@ -71,12 +76,11 @@ const calendar: List<Text> = [
 
 type CalendarDay = Int where 0 <= it <= 8
 
+const one_long_scene = [("breakdown.csv", "scene,pages\n1,1000\n")]
+
 // Writes these days' notes, in the order given, and asks for a report on every day of the calendar.
 // Each day shoots twice the pages of the one before, so a total shows which days went into it.
 fn expect_each_day_counted_once(worked: [CalendarDay]) {
-  remove_file("film/notes/2027-01-04.csv")
-  remove_file("film/notes/2027-01-05.csv")
-  write_file("film/breakdown.csv", "scene,pages\n1,1000\n")
   for day in worked {
     write_file("film/notes/{calendar[day]}.csv", "scene,pages,complete\n1,{1 << day},no\n")
   }
@@ -107,19 +111,19 @@ fn expect_each_day_counted_once(worked: [CalendarDay]) {
 }
 
 test "each day of a long shoot counts itself and every earlier day once" with scenarios {
-  with_shoot(() => expect_each_day_counted_once([4, 8, 0, 7, 2, 1, 6, 3, 5]))
+  with_shoot(one_long_scene, () => expect_each_day_counted_once([4, 8, 0, 7, 2, 1, 6, 3, 5]))
 }
 
 test "no day is lost or counted twice, whichever days were worked" (
   first: CalendarDay,
   rest: List<CalendarDay>,
 ) with scenarios {
-  with_shoot(() => expect_each_day_counted_once(rest + [first]))
+  with_shoot(one_long_scene, () => expect_each_day_counted_once(rest + [first]))
 }
 
 // Which day is credited depends on the order of the days, where a plain sum doesn't.
 test "a scene is completed by the earliest date that says so" with scenarios {
-  with_shoot(() => {
+  with_shoot(two_days, () => {
     write_file("film/notes/2027-01-10.csv", "scene,pages,complete\n2,2/8,yes\n")
     write_file("film/notes/2026-12-31.csv", "scene,pages,complete\n2,1/8,yes\n")
     write_file("film/notes/2027-02-01.csv", "half typed")
@@ -130,7 +134,7 @@ test "a scene is completed by the earliest date that says so" with scenarios {
 }
 
 test "an earlier day that can't be read stops the report, and isn't left out" with scenarios {
-  with_shoot(() => {
+  with_shoot(two_days, () => {
     write_file("film/notes/2027-01-01.csv", "")
     expect run_command("film")
       == refusal(`film/notes/2027-01-01.csv: the first row needs the heading "scene"`)
@@ -144,14 +148,14 @@ test "an earlier day that can't be read stops the report, and isn't left out" wi
 }
 
 test "a mistake on any day so far is shown with its file and line" with scenarios {
-  with_shoot(() => {
+  with_shoot(two_days, () => {
     write_file("film/notes/2027-01-04.csv", "scene,pages,complete\n,1,no\n")
     expect run_command("film") == refusal("film/notes/2027-01-04.csv: line 2: the scene is missing")
   })
 }
 
 test "pages that are too many to add up are refused on any day so far" with scenarios {
-  with_shoot(() => {
+  with_shoot(two_days, () => {
     path = "film/notes/{each("2027-01-04", "2027-01-05")}.csv"
     name = each("1", "1pt")
     write_file(path, "scene,eighths,complete\n1,{Int.max_value()},no\n2,1,no\n{name},1,no\n")
@@ -169,9 +173,7 @@ const two_scenes = """
   """
 
 test "a row of totals in the breakdown is refused, and not counted as a scene" with scenarios {
-  with_shoot(() => {
-    remove_file("film/notes/2027-01-05.csv")
-    write_file("film/notes/2027-01-04.csv", "scene,pages,complete\n1,2 3/8,yes\n2,1,yes\n")
+  with_shoot([("notes/2027-01-04.csv", "scene,pages,complete\n1,2 3/8,yes\n2,1,yes\n")], () => {
     write_file("film/breakdown.csv", two_scenes + "Total,3 3/8,\n")
     expect run_command("film --preview") == refusal("film/breakdown.csv: line 4: {remove_totals}")
 
@@ -183,7 +185,7 @@ test "a row of totals in the breakdown is refused, and not counted as a scene" w
 test "a row of totals in any day's notes so far is refused" with scenarios {
   date = each("2027-01-04", "2027-01-05")
   notes = "scene,pages,complete\n1,2 3/8,yes\ntotal,2 3/8," + each("no", "")
-  with_shoot(() => {
+  with_shoot(two_days, () => {
     write_file("film/notes/{date}.csv", notes)
     expect run_command("film --preview")
       == refusal("film/notes/{date}.csv: line 3: {remove_totals}")
@@ -191,16 +193,11 @@ test "a row of totals in any day's notes so far is refused" with scenarios {
 }
 
 test "a description or a remark may speak of totals" with scenarios {
-  with_shoot(() => {
-    remove_file("film/notes/2027-01-05.csv")
-    write_file(
-      "film/breakdown.csv",
-      "scene,pages,description\n1,2 3/8,EXT. FIELD - TOTAL ECLIPSE\n2,1,Total\n",
-    )
-    write_file(
-      "film/notes/2027-01-04.csv",
-      "scene,pages,complete,remarks\n1,2 3/8,yes,Total of 6 takes\n",
-    )
+  files = [
+    ("breakdown.csv", "scene,pages,description\n1,2 3/8,EXT. FIELD - TOTAL ECLIPSE\n2,1,Total\n"),
+    ("notes/2027-01-04.csv", "scene,pages,complete,remarks\n1,2 3/8,yes,Total of 6 takes\n"),
+  ]
+  with_shoot(files, () => {
     expect run_command("film --preview") == CommandResult {
       stdout: """
         Home
@@ -235,7 +232,7 @@ test "a description or a remark may speak of totals" with scenarios {
 }
 
 test "misnamed notes are refused, and a spreadsheet's lock is passed over" with scenarios {
-  with_shoot(() => {
+  with_shoot(two_days, () => {
     for name in [".DS_Store", "~$2027-01-05.csv", "2027-01-05.csv~"] {
       write_file("film/notes/{name}", "junk")
     }
@@ -257,7 +254,7 @@ fn refusal_until_downloaded(date: Str) -> CommandResult {
 
 test "an earlier day that's only in iCloud stops the report, and isn't left out" with scenarios {
   command = "film --preview " + each("", "--date 2027-01-05")
-  with_shoot(() => {
+  with_shoot(two_days, () => {
     remove_file("film/notes/2027-01-04.csv")
     write_placeholder("2027-01-04")
     expect run_command(command) == refusal_until_downloaded("2027-01-04")
@@ -265,7 +262,7 @@ test "an earlier day that's only in iCloud stops the report, and isn't left out"
 }
 
 test "a latest day that's only in iCloud stops all but an earlier day's report" with scenarios {
-  with_shoot(() => {
+  with_shoot(two_days, () => {
     first_day = run_command("film --preview --date 2027-01-04")
     remove_file("film/notes/2027-01-05.csv")
     write_placeholder("2027-01-05")
@@ -276,7 +273,7 @@ test "a latest day that's only in iCloud stops all but an earlier day's report" 
 }
 
 test "a placeholder beside its file is passed over, as other hidden files are" with scenarios {
-  with_shoot(() => {
+  with_shoot(two_days, () => {
     usual = run_command("film --preview")
     write_placeholder("2027-01-04")
     for name in [
@@ -304,9 +301,7 @@ test "a report has every day that was worked, or else names the first one to dow
   stored: [Stored; 9],
   wanted: CalendarDay?,
 ) with scenarios {
-  with_shoot(() => {
-    remove_file("film/notes/2027-01-04.csv")
-    remove_file("film/notes/2027-01-05.csv")
+  with_shoot(one_long_scene, () => {
     write_file("film/notes/.keep", "")
     for day, date in calendar {
       if stored[day] is :in_icloud | :in_both { write_placeholder(date) }
@@ -315,7 +310,6 @@ test "a report has every day that was worked, or else names the first one to dow
       }
     }
 
-    write_file("film/breakdown.csv", "scene,pages\n1,1000\n")
     option = if wanted is some(day) { "--date {calendar[day]}" } else { "" }
     result = run_command("film --preview {option}")
 
@@ -333,7 +327,7 @@ test "a report has every day that was worked, or else names the first one to dow
 }
 
 test "missing files are named" with scenarios {
-  with_shoot(() => {
+  with_shoot(two_days, () => {
     expect run_command("film --date 2027-01-06")
       == refusal("film/notes: there are no notes for 2027-01-06")
 
@@ -348,7 +342,7 @@ test "missing files are named" with scenarios {
 }
 
 test "a sheet in another encoding is refused, and not garbled" with scenarios {
-  with_shoot(() => {
+  with_shoot(two_days, () => {
     write_file("film/breakdown.csv", concat(["scene,eighths,description\n1,19,CAF", [0xc9], "\n"]))
     expect run_command("film")
       == refusal("film/breakdown.csv: save this file as UTF-8, which a spreadsheet calls CSV UTF-8")
@@ -356,7 +350,7 @@ test "a sheet in another encoding is refused, and not garbled" with scenarios {
 }
 
 test "a reader that goes away ends the tool with 141" with scenarios {
-  with_shoot(() => {
+  with_shoot(two_days, () => {
     process = start_command("film")
     process.close_output()
     expect process.wait_for_exit(1m) == 141
@@ -371,7 +365,7 @@ fn text_of(message: Str) -> Text {
 }
 
 test "the email goes from the assistant director to every producer" with scenarios {
-  with_shoot(() => {
+  with_shoot(two_days, () => {
     unfolded = run_command("film").stdout.replace("\r\n ", " ")
     lines = unfolded.lines()
     expect lines.has("From: Sam Okafor <sam@example.com>")
@@ -381,7 +375,7 @@ test "the email goes from the assistant director to every producer" with scenari
 }
 
 test "the saved email has the preview's text, accents and all" with scenarios {
-  with_shoot(() => {
+  with_shoot(two_days, () => {
     write_file("film/breakdown.csv", "scene,eighths,description\n1,19,INT. CAFÉ = HOME\n")
     expect run_command("film --out day.eml") == CommandResult {}
     text = text_of(read_file("day.eml") else "")
@@ -392,7 +386,7 @@ test "the saved email has the preview's text, accents and all" with scenarios {
 
 test "any title and name make a valid email" (words: Text) with scenarios {
   typed = words.replace("\n", "\t").replace("\r", "\t").replace("<", "").replace("@", "")
-  with_shoot(() => {
+  with_shoot(two_days, () => {
     from = "From: {typed} <sam@example.com>"
     write_file("film/production.txt", "Title: A{typed}\n{from}\nTo: lee@example.com")
     expect text_of(run_command("film").stdout) == run_command("film --preview").stdout
@@ -400,11 +394,9 @@ test "any title and name make a valid email" (words: Text) with scenarios {
 }
 
 test "an added scene is pointed out, in case it's a slip" with scenarios {
-  with_shoot(() => {
+  with_shoot(two_days, () => {
     write_file("film/notes/2027-01-05.csv", "scene,pages,complete\n21,2,yes\n")
-    expect run_command("film -o day.eml") == CommandResult {
-      stderr: "dpr: scene 21 isn't in the breakdown, so it's listed as an added scene\n",
-    }
+    expect run_command("film -o day.eml") == CommandResult { stderr: added_warning("21") }
   })
 }
 
@@ -417,7 +409,7 @@ fn part_warning(number: Str) -> Text {
 }
 
 test "a part's yes gets one warning for its scene, unless the day completes it" with scenarios {
-  with_shoot(() => {
+  with_shoot(two_days, () => {
     (rows, stderr) = each(
       ("1pt,1/8,no", ""),
       ("1pt,1/8,yes\n1 pt 2,1/8,y\n1pt,0,yes\n1,1/8,no", part_warning("1")),
@@ -432,7 +424,7 @@ test "a part's yes gets one warning for its scene, unless the day completes it" 
 }
 
 test "a part's yes is warned of only on its own day, and even on a pickup" with scenarios {
-  with_shoot(() => {
+  with_shoot(two_days, () => {
     write_file("film/notes/2027-01-06.csv", "scene,pages,complete\n1pt,1/8,yes\n")
     write_file("film/notes/2027-01-07.csv", "scene,pages,complete\n1pt,1/8,no\n")
     expect run_command("film --date 2027-01-06").stderr == part_warning("1")
@@ -441,7 +433,7 @@ test "a part's yes is warned of only on its own day, and even on a pickup" with 
 }
 
 test "the email never replaces an input" with scenarios {
-  with_shoot(() => {
+  with_shoot(two_days, () => {
     for name in ["production.txt", "breakdown.csv", "notes/2027-01-04.csv", "notes/day.eml"] {
       before = read_file("film/{name}")
       expect run_command("film --out film/{name}")
@@ -454,7 +446,7 @@ test "the email never replaces an input" with scenarios {
 test "the email is never saved in revisions/, even before there is one" with scenarios {
   name = each("revisions", "revisions/2027-01-05.csv", "revisions/day.eml")
   has_revisions = each(false, true)
-  with_shoot(() => {
+  with_shoot(two_days, () => {
     if has_revisions { write_revision("2027-01-05", "2,omit") }
     before = read_file("film/{name}")
     expect run_command("film --out film/{name}")
@@ -465,7 +457,7 @@ test "the email is never saved in revisions/, even before there is one" with sce
 }
 
 test "a file that can't be saved is reported" with scenarios {
-  with_shoot(() => {
+  with_shoot(two_days, () => {
     expect run_command("film --out nowhere/day.eml")
       == CommandResult { exit_code: 3, stderr: "dpr: nowhere/day.eml: no such file or folder\n" }
   })
@@ -473,7 +465,7 @@ test "a file that can't be saved is reported" with scenarios {
 
 // This saves a preview, since an email's Message-ID differs at each run.
 test "whatever fails, the saved file is the old one or the new one" with scenarios {
-  with_shoot(() => {
+  with_shoot(two_days, () => {
     write_file("day.txt", "yesterday's")
     check_all_or_nothing("film --preview --out day.txt")
   })
@@ -481,7 +473,7 @@ test "whatever fails, the saved file is the old one or the new one" with scenari
 
 // An editor draws on standard output, which would put its screen into a piped email.
 test "editing needs a file to save to" with scenarios {
-  with_shoot(() => {
+  with_shoot(two_days, () => {
     result = run_command("film --edit")
     expect result.exit_code == 2 and result.stdout == ""
     expect result.stderr.contains("--edit needs --out")
@@ -516,7 +508,7 @@ const unchanged_warning = "dpr: the draft is unchanged. An editor with its own w
 
 test "the editor is shown the report, and leaving it alone approves it with a warning"
     with scenarios {
-  with_shoot(() => {
+  with_shoot(two_days, () => {
     subject = "Home: daily progress report, day 1 (2027-01-04)"
     body = run_command("film --date 2027-01-04 --preview").stdout
     expect run_command("film --date 2027-01-04 --edit --out day.eml")
@@ -548,7 +540,7 @@ test "there's a warning just when the subject and the text come back as they wer
 ) with scenarios {
   title = each("Home", "Caf\u{fffd}  é")
   command = "film --edit --out edited " + each("", "--preview")
-  with_shoot(() => {
+  with_shoot(two_days, () => {
     write_file("film/production.txt", production_txt.replace("Home", title))
     warned = CommandResult { stderr: unchanged_warning }
     expect run_command(command) == warned
@@ -580,7 +572,7 @@ test "the email and the preview have all the text that the editor saved" with sc
     "\nTo: press@example.com\nSubject: another\n\nFrom here on\n",
     "No line ending",
   )
-  with_shoot(() => expect_edit_kept("Subject: Good news\n\n{body}", "Good news", body))
+  with_shoot(two_days, () => expect_edit_kept("Subject: Good news\n\n{body}", "Good news", body))
 }
 
 test "the email has the whole subject that the editor saved" with scenarios {
@@ -590,7 +582,7 @@ test "the email has the whole subject that the editor saved" with scenarios {
     "x".repeat(2000),
     "très long ".repeat(200) + "end",
   )
-  with_shoot(() => expect_edit_kept("Subject: {subject}\n\nDone.\n", subject, "Done.\n"))
+  with_shoot(two_days, () => expect_edit_kept("Subject: {subject}\n\nDone.\n", subject, "Done.\n"))
 }
 
 // The pieces of text that mail treats specially.
@@ -609,12 +601,12 @@ table Piece   | text: Str {
 
 test "any edited text reaches the email" (before: List<Piece>, after: List<Piece>) with scenarios {
   body = (before + [Piece.word] + after).map(piece => piece.text).join("")
-  with_shoot(() => expect_edit_kept("Subject: Good news\n\n{body}", "Good news", body))
+  with_shoot(two_days, () => expect_edit_kept("Subject: Good news\n\n{body}", "Good news", body))
 }
 
 test "an abandoned edit leaves the last email or preview as it was" with scenarios {
   command = "film --edit --out day.eml " + each("", "--preview")
-  with_shoot(() => {
+  with_shoot(two_days, () => {
     write_file("day.eml", "yesterday's")
     write_file("typed", "Subject: Home\n\n")
     expect run_command(command)
@@ -630,7 +622,7 @@ test "an abandoned edit leaves the last email or preview as it was" with scenari
 }
 
 test "an edit that can't be saved is printed in full" with scenarios {
-  with_shoot(() => {
+  with_shoot(two_days, () => {
     typed = "Subject: Zoë's news\n\nWe wrapped.\n.\nAll of it.\n"
     write_file("typed", typed)
     expect run_command("film --edit --out nowhere/day.eml") == CommandResult {
@@ -642,12 +634,12 @@ test "an edit that can't be saved is printed in full" with scenarios {
 
 test "an edit is kept whichever line endings the editor saves" with scenarios {
   typed = "Subject: Good news\n\nWe wrapped.\n\nSam\n".replace("\n", each("\r\n", "\r"))
-  with_shoot(() => expect_edit_kept(typed, "Good news", "We wrapped.\n\nSam\n"))
+  with_shoot(two_days, () => expect_edit_kept(typed, "Good news", "We wrapped.\n\nSam\n"))
 }
 
 test "an edit in another encoding is refused and printed, and not mailed garbled" with scenarios {
   command = "film --edit --out day.eml " + each("", "--preview")
-  with_shoot(() => {
+  with_shoot(two_days, () => {
     write_file("typed", concat(["Subject: News\n\nWe wrapped the CAF", [0xc9], "."]))
     expect run_command(command) == CommandResult {
       exit_code: 1,
@@ -660,7 +652,7 @@ test "an edit in another encoding is refused and printed, and not mailed garbled
 }
 
 test "a replacement character that was in the report doesn't stop an edit" with scenarios {
-  with_shoot(() => {
+  with_shoot(two_days, () => {
     write_file("film/breakdown.csv", "scene,eighths,description\n1,19,CAF\u{fffd}\n")
     report = run_command("film --preview").stdout
     expect report.contains("CAF\u{fffd}")
@@ -676,7 +668,7 @@ test "a replacement character that was in the report doesn't stop an edit" with 
 
 test "an accent that's put right, but saved in another encoding, isn't mailed garbled"
     with scenarios {
-  with_shoot(() => {
+  with_shoot(two_days, () => {
     write_file("film/breakdown.csv", "scene,eighths,description\n1,19,CAF\u{fffd}\n")
     write_file("typed", concat(["Subject: News\n\nScene 1: CAF", [0xc9], "\n"]))
     expect run_command("film --edit --out day.eml").exit_code == 1
@@ -685,7 +677,7 @@ test "an accent that's put right, but saved in another encoding, isn't mailed ga
 }
 
 test "an edit in UTF-16 is refused, and printed so that it can be read" with scenarios {
-  with_shoot(() => {
+  with_shoot(two_days, () => {
     write_file("typed", "We wrapped.".bytes.flat_map(byte => [byte, 0]))
     expect run_command("film --edit --out day.eml") == CommandResult {
       exit_code: 1,
@@ -723,7 +715,7 @@ test "whatever the report had, an edit is mailed as it was typed or not at all" 
   text = typed.map(letter => "{letter.char}").join("")
   saved = typed.flat_map(letter => encoding.encode(letter))
   description = each("CAFÉ", "\u{fffd}", "\u{1b}").repeat(typed.size)
-  with_shoot(() => {
+  with_shoot(two_days, () => {
     write_file("film/breakdown.csv", "scene,eighths,description\n1,19,{description}\n")
     write_file("typed", saved)
     exit_code = run_command("film --edit --out day.eml").exit_code
@@ -745,11 +737,7 @@ test "a report has the revisions up to its date, and lists those since the day b
   is_worked: [Bool; 9],
   is_revised: [Bool; 9],
 ) with scenarios {
-  with_shoot(() => {
-    remove_file("film/notes/2027-01-04.csv")
-    remove_file("film/notes/2027-01-05.csv")
-    write_file("film/breakdown.csv", "scene,pages\n1,1\n")
-
+  with_shoot([("breakdown.csv", "scene,pages\n1,1\n")], () => {
     var length = 1, before = 0, listed = List<Text>(), reports = Map<Text, CommandResult>()
     for day, date in calendar {
       if is_revised[day] {
@@ -786,7 +774,7 @@ test "a mistake in a revision stops the reports from its date on, and no earlier
     ),
     ("1,omit\n2,omit", "this revision leaves the script with no scenes"),
   )
-  with_shoot(() => {
+  with_shoot(two_days, () => {
     first_day = run_command("film --preview --date 2027-01-04")
     write_revision("2027-01-05", rows)
     write_file("film/notes/2027-01-06.csv", "scene,pages,complete\n")
@@ -799,7 +787,7 @@ test "a mistake in a revision stops the reports from its date on, and no earlier
 
 test "a misnamed revision is refused, and clutter and empty revisions change nothing"
     with scenarios {
-  with_shoot(() => {
+  with_shoot(two_days, () => {
     usual = run_command("film --preview")
     write_revision("2027-01-05", "")
     for name in [".DS_Store", "~$2027-01-05.csv", "2027-01-04.csv~", ".2027-01-05.csv.icloud"] {
@@ -816,7 +804,7 @@ test "a misnamed revision is refused, and clutter and empty revisions change not
 }
 
 test "a revision that's only in iCloud stops the reports from its date on" with scenarios {
-  with_shoot(() => {
+  with_shoot(two_days, () => {
     (first_day, latest) =
       (run_command("film --preview --date 2027-01-04"), run_command("film --preview"))
     write_file("film/revisions/.2027-01-06.csv.icloud", "placeholder\n")
@@ -831,7 +819,7 @@ test "a revision that's only in iCloud stops the reports from its date on" with 
 }
 
 test "revisions that can't be listed aren't taken for none" with scenarios {
-  with_shoot(() => {
+  with_shoot(two_days, () => {
     write_file("film/revisions", "an alias")
     result = run_command("film")
     expect result.exit_code == 2 and result.stdout == ""
@@ -848,19 +836,9 @@ const four_scenes = """
 
   """
 
-// Runs the command on a shoot with those scenes, and these files as well.
-fn expect_run(files: [(Str, Str)], options: Str, expected: CommandResult) {
-  with_shoot(() => {
-    remove_file("film/notes/2027-01-04.csv")
-    remove_file("film/notes/2027-01-05.csv")
-    write_file("film/breakdown.csv", four_scenes)
-    for (name, text) in files { write_file("film/{name}", text) }
-    expect run_command("film {options}") == expected
-  })
-}
-
 test "a report gives the day's revisions, and what they took back" with scenarios {
   files = [
+    ("breakdown.csv", four_scenes),
     ("notes/2027-01-04.csv", "scene,pages,complete\n1,2 3/8,yes\n2,3/8,no\n"),
     ("notes/2027-01-05.csv", "scene,pages,complete\n2,3/8,yes\n2A,5/8,yes\n1,1/8,yes\n"),
     ("revisions/2027-01-05.csv", "scene,pages,description\n1,omit,\n4,3 0/8,\n2a,5/8,\n"),
@@ -905,11 +883,14 @@ test "a report gives the day's revisions, and what they took back" with scenario
       Shot 1/8.
 
     """
-  expect_run(files, "--preview", CommandResult { stdout })
+  with_shoot(files, () => {
+    expect run_command("film --preview") == CommandResult { stdout }
+  })
 }
 
 test "a day's report is as it was, whatever is in later revisions" with scenarios {
   files = [
+    ("breakdown.csv", four_scenes),
     ("notes/2027-01-04.csv", "scene,pages,complete\n1,2 3/8,yes\n2,3/8,no\n"),
     ("notes/2027-01-05.csv", "scene,pages,complete\n2,3/8,yes\n2A,5/8,yes\n1,1/8,yes\n"),
     ("revisions/2027-01-05.csv", "scene,pages,description\n1,omit,\n4,3 0/8,\n2a,5/8,\n"),
@@ -945,12 +926,15 @@ test "a day's report is as it was, whatever is in later revisions" with scenario
     None
 
     """
-  expect_run(files, "--date 2027-01-04 --preview", CommandResult { stdout })
+  with_shoot(files, () => {
+    expect run_command("film --date 2027-01-04 --preview") == CommandResult { stdout }
+  })
 }
 
 test "a cut and a lengthening over a weekend are both listed, and the credit stays lost"
     with scenarios {
   files = [
+    ("breakdown.csv", four_scenes),
     ("notes/2027-01-08.csv", "scene,pages,complete\n1,2 3/8,yes\n2,7/8,no\n3,1 2/8,no\n"),
     ("notes/2027-01-11.csv", "scene,pages,complete\n3,3/8,no\n2,1/8,no\n1,5/8,yes\n"),
     ("revisions/2027-01-09.csv", "scene,pages,description\n3,6/8,INT. VAN - DAY\n1,3 0/8,\n"),
@@ -999,12 +983,15 @@ test "a cut and a lengthening over a weekend are both listed, and the credit sta
       Shot 5/8.
 
     """
-  expect_run(files, "--preview", CommandResult { stdout })
+  with_shoot(files, () => {
+    expect run_command("film --preview") == CommandResult { stdout }
+  })
 }
 
 test "an omitted scene is an added one, and an added scene earns from its revision on"
     with scenarios {
   files = [
+    ("breakdown.csv", four_scenes),
     ("notes/2027-01-04.csv", "scene,pages,complete\n3,1 0/8,no\n5,4/8,no\n"),
     ("notes/2027-01-05.csv", "scene,pages,complete\n2,4/8,yes\n"),
     ("notes/2027-01-06.csv", "scene,pages,complete\n3,2/8,no\n5,3/8,yes\n"),
@@ -1040,13 +1027,16 @@ test "an omitted scene is an added one, and an added scene earns from its revisi
     None
 
     """
-  stderr = "dpr: scene 3 isn't in the breakdown, so it's listed as an added scene\n"
-  expect_run(files, "--preview", CommandResult { stdout, stderr })
+  stderr = added_warning("3")
+  with_shoot(files, () => {
+    expect run_command("film --preview") == CommandResult { stdout, stderr }
+  })
 }
 
 test "scenes that are omitted and added again lose their credit and their descriptions"
     with scenarios {
   files = [
+    ("breakdown.csv", four_scenes),
     ("notes/2027-01-04.csv", "scene,pages,complete\n1,2 3/8,yes\n2,3/8,no\n"),
     ("notes/2027-01-05.csv", "scene,pages,complete\n3,4/8,no\n"),
     ("notes/2027-01-06.csv", "scene,pages,complete\n1,2 3/8,yes\n2,2/8,no\n"),
@@ -1094,11 +1084,14 @@ test "scenes that are omitted and added again lose their credit and their descri
       Shot 2 3/8.
 
     """
-  expect_run(files, "--preview", CommandResult { stdout })
+  with_shoot(files, () => {
+    expect run_command("film --preview") == CommandResult { stdout }
+  })
 }
 
 test "the first day's report has every revision so far" with scenarios {
   files = [
+    ("breakdown.csv", four_scenes),
     ("notes/2027-01-04.csv", "scene,pages,complete\n3,1 4/8,yes\n"),
     ("revisions/2026-12-20.csv", "scene,pages,description\n3,1 0/8,\n"),
     ("revisions/2027-01-04.csv", "scene,pages,description\n2,0/8,\n"),
@@ -1137,11 +1130,14 @@ test "the first day's report has every revision so far" with scenarios {
     None
 
     """
-  expect_run(files, "--preview", CommandResult { stdout })
+  with_shoot(files, () => {
+    expect run_command("film --preview") == CommandResult { stdout }
+  })
 }
 
 test "a scene can't be omitted twice" with scenarios {
   files = [
+    ("breakdown.csv", four_scenes),
     ("notes/2027-01-04.csv", "scene,pages,complete\n1,2 3/8,yes\n2,3/8,no\n"),
     ("notes/2027-01-05.csv", "scene,pages,complete\n2,3/8,yes\n2A,5/8,yes\n1,1/8,yes\n"),
     ("revisions/2027-01-03.csv", "scene,pages,description\n3,omit,\n"),
@@ -1149,18 +1145,19 @@ test "a scene can't be omitted twice" with scenarios {
   ]
   message = "film/revisions/2027-01-05.csv: line 3: "
     + "this scene can't be omitted, since the script doesn't have it at this date"
-  expect_run(files, "--preview", refusal(message))
+  with_shoot(files, () => { expect run_command("film --preview") == refusal(message) })
 }
 
 test "a revision from before the shoot that's only in iCloud stops the report" with scenarios {
   files = [
+    ("breakdown.csv", four_scenes),
     ("notes/2027-01-04.csv", "scene,pages,complete\n1,2 3/8,yes\n2,3/8,no\n"),
     ("notes/2027-01-05.csv", "scene,pages,complete\n2,3/8,yes\n2A,5/8,yes\n1,1/8,yes\n"),
     ("revisions/.2027-01-03.csv.icloud", "placeholder\n"),
   ]
   message = "film/revisions: "
     + "download the revision for 2027-01-03, which iCloud has taken off this disk"
-  expect_run(files, "--preview", refusal(message))
+  with_shoot(files, () => { expect run_command("film --preview") == refusal(message) })
 }
 
 const lettered_scenes = """
@@ -1209,7 +1206,9 @@ test "parts are credited to their scenes, with no warning" with scenarios {
     None
 
     """
-  expect_run(files, "--preview", CommandResult { stdout })
+  with_shoot(files, () => {
+    expect run_command("film --preview") == CommandResult { stdout }
+  })
 }
 
 test "a part that says yes leaves its scene open, with a warning" with scenarios {
@@ -1245,7 +1244,9 @@ test "a part that says yes leaves its scene open, with a warning" with scenarios
 
     """
   stderr = part_warning("4")
-  expect_run(files, "--preview", CommandResult { stdout, stderr })
+  with_shoot(files, () => {
+    expect run_command("film --preview") == CommandResult { stdout, stderr }
+  })
 }
 
 test "an earlier day's part is credited too" with scenarios {
@@ -1281,7 +1282,9 @@ test "an earlier day's part is credited too" with scenarios {
     None
 
     """
-  expect_run(files, "--preview", CommandResult { stdout })
+  with_shoot(files, () => {
+    expect run_command("film --preview") == CommandResult { stdout }
+  })
 }
 
 test "a scene's parts and its own note make one entry, and stop at its length" with scenarios {
@@ -1324,7 +1327,9 @@ test "a scene's parts and its own note make one entry, and stop at its length" w
     None
 
     """
-  expect_run(files, "--preview", CommandResult { stdout })
+  with_shoot(files, () => {
+    expect run_command("film --preview") == CommandResult { stdout }
+  })
 }
 
 test "a breakdown's own 4pt is a scene like any other" with scenarios {
@@ -1364,7 +1369,9 @@ test "a breakdown's own 4pt is a scene like any other" with scenarios {
     None
 
     """
-  expect_run(files, "--preview", CommandResult { stdout })
+  with_shoot(files, () => {
+    expect run_command("film --preview") == CommandResult { stdout }
+  })
 }
 
 test "names that only look like parts are added scenes" with scenarios {
@@ -1408,7 +1415,9 @@ test "names that only look like parts are added scenes" with scenarios {
 
     """
   stderr = added_warning("9PT") + added_warning("4PTX") + added_warning("PT")
-  expect_run(files, "--preview", CommandResult { stdout, stderr })
+  with_shoot(files, () => {
+    expect run_command("film --preview") == CommandResult { stdout, stderr }
+  })
 }
 
 test "what's a part depends on that day's revised script" with scenarios {
@@ -1455,7 +1464,9 @@ test "what's a part depends on that day's revised script" with scenarios {
 
     """
   stderr = added_warning("3PT")
-  expect_run(files, "--preview", CommandResult { stdout, stderr })
+  with_shoot(files, () => {
+    expect run_command("film --preview") == CommandResult { stdout, stderr }
+  })
 }
 
 const short_script = "scene,eighths\n3,12\n4,29\n4A,8\n"
@@ -1470,7 +1481,10 @@ test "ditto marks in different columns don't lose the second row" with scenarios
       "scene,set,pages,complete,remarks,takes,sound\n4,PORCH,1,no,\"\n4A,\",1,yes\n",
     ),
   ]
-  expect_run(files, "--preview", refusal("film/notes/2027-01-04.csv: line 2: {ditto_mark}"))
+  with_shoot(files, () => {
+    expect run_command("film --preview")
+      == refusal("film/notes/2027-01-04.csv: line 2: {ditto_mark}")
+  })
 }
 
 test "two ditto marks on one row don't change a scene's length" with scenarios {
@@ -1478,7 +1492,9 @@ test "two ditto marks on one row don't change a scene's length" with scenarios {
     ("breakdown.csv", "scene,set,time,eighths,cast\n3,TRUCK,DAY,12,1\n4,\",\",29,2\n"),
     ("notes/2027-01-04.csv", "scene,pages,complete\n4,1 2/8,no\n"),
   ]
-  expect_run(files, "--preview", refusal("film/breakdown.csv: line 3: {ditto_mark}"))
+  with_shoot(files, () => {
+    expect run_command("film --preview") == refusal("film/breakdown.csv: line 3: {ditto_mark}")
+  })
 }
 
 test "a ditto mark is refused in a revision, even with a space after it" with scenarios {
@@ -1490,7 +1506,10 @@ test "a ditto mark is refused in a revision, even with a space after it" with sc
     ),
     ("notes/2027-01-04.csv", "scene,pages,complete\n3,1,no\n"),
   ]
-  expect_run(files, "--preview", refusal("film/revisions/2027-01-04.csv: line 3: {ditto_mark}"))
+  with_shoot(files, () => {
+    expect run_command("film --preview")
+      == refusal("film/revisions/2027-01-04.csv: line 3: {ditto_mark}")
+  })
 }
 
 test "quotes that aren't ditto marks are read" with scenarios {
@@ -1538,7 +1557,9 @@ test "quotes that aren't ditto marks are read" with scenarios {
     None
 
     """
-  expect_run(files, "--preview", CommandResult { stdout })
+  with_shoot(files, () => {
+    expect run_command("film --preview") == CommandResult { stdout }
+  })
 }
 
 fn gap_warning(before: Str, after: Str) -> Text {
@@ -1580,11 +1601,13 @@ test "notes with last year's date still get a report, but with a warning" with s
 
     """
   stderr = gap_warning("2026-01-06", "2027-01-04")
-  expect_run(files, "--preview", CommandResult { stdout, stderr })
+  with_shoot(files, () => {
+    expect run_command("film --preview") == CommandResult { stdout, stderr }
+  })
 }
 
 test "a revision with last year's date is warned of, before anything else is" with scenarios {
-  with_shoot(() => {
+  with_shoot(two_days, () => {
     write_revision("2026-01-05", "2,1")
     write_file("film/notes/2027-01-05.csv", "scene,pages,complete\n1pt,1,yes\n9,1,no\n")
     expect run_command("film --edit --out day.eml") == CommandResult {
@@ -1611,10 +1634,7 @@ type Dated = notes | revision | both
 test "each gap of over 180 days up to the report's date is warned of, earliest first" (
   files: List<(Wait, Dated)>,
 ) with scenarios {
-  with_shoot(() => {
-    remove_file("film/notes/2027-01-04.csv")
-    remove_file("film/notes/2027-01-05.csv")
-
+  with_shoot(one_long_scene, () => {
     var date = time.Date.of(2026, 1, 6) else panic("that's a date")
     var stderr = "", warnings = Map<Text, Text>()
     for at, (wait, dated) in files.first_items(12) {
@@ -1651,7 +1671,9 @@ const notes_among_revisions = [
 
 test "a day's notes that are saved in revisions/ don't cut the script" with scenarios {
   message = "film/revisions/2027-01-05.csv: {misplaced_notes}"
-  expect_run(notes_among_revisions, "--preview", refusal(message))
+  with_shoot(notes_among_revisions, () => {
+    expect run_command("film --preview") == refusal(message)
+  })
 }
 
 test "notes that are saved in revisions/ don't stop an earlier day's report" with scenarios {
@@ -1682,7 +1704,9 @@ test "notes that are saved in revisions/ don't stop an earlier day's report" wit
     None
 
     """
-  expect_run(notes_among_revisions, "--date 2027-01-04 --preview", CommandResult { stdout })
+  with_shoot(notes_among_revisions, () => {
+    expect run_command("film --date 2027-01-04 --preview") == CommandResult { stdout }
+  })
 }
 
 fn refusal_of_recipients(typed: Str) -> CommandResult {
@@ -1696,7 +1720,7 @@ fn refusal_of_recipients(typed: Str) -> CommandResult {
 test "a Bcc: line under the subject is refused and printed, and not shown to everyone"
     with scenarios {
   command = "film --edit --out day.eml " + each("", "--preview")
-  with_shoot(() => {
+  with_shoot(two_days, () => {
     typed = "Subject: Home\nBcc: bond@example.com\n\nWe wrapped.\n"
     write_file("typed", typed)
     write_file("day.eml", "yesterday's")
@@ -1706,7 +1730,7 @@ test "a Bcc: line under the subject is refused and printed, and not shown to eve
 }
 
 test "a title that looks like a To: line doesn't stop an edit" with scenarios {
-  with_shoot(() => {
+  with_shoot(two_days, () => {
     write_file("film/production.txt", production_txt.replace("Home", "To: Sir"))
     expect run_command("film --edit --out day.eml") == CommandResult { stderr: unchanged_warning }
     expect text_of(read_file("day.eml") else "").starts_with("To: Sir\n")
@@ -1734,7 +1758,7 @@ test "a draft is refused just when its first paragraph names a recipient" (
   is_refused = paragraphs.first_where(paragraph => not paragraph.is_empty()) is some(first)
     and first.any(line => line.is_recipient)
   typed = resave.apply(lines.map(line => "{line.text}\n").join("") + "\nWe wrapped.\n")
-  with_shoot(() => {
+  with_shoot(two_days, () => {
     write_file("typed", typed)
     result = run_command("film --edit --out day.eml")
     if is_refused {
@@ -1784,12 +1808,14 @@ test "remarks under another heading are left out, but with a warning" with scena
     None
 
     """
-  expect_run(files, "--preview", CommandResult { stdout, stderr: remarks_warning })
+  with_shoot(files, () => {
+    expect run_command("film --preview") == CommandResult { stdout, stderr: remarks_warning }
+  })
 }
 
 test "the warning about remarks follows those about scenes, and only on its own day"
     with scenarios {
-  with_shoot(() => {
+  with_shoot(two_days, () => {
     write_file("film/notes/2027-01-04.csv", "scene,pages,complete,notes\n1pt,1,y,Rain\n9,1,n,Sun\n")
     expect run_command("film --date 2027-01-04 --edit --out day.eml") == CommandResult {
       stderr: added_warning("9") + part_warning("1") + remarks_warning + unchanged_warning,
@@ -1831,7 +1857,7 @@ test "notes with no remarks column are warned of just when another column has te
   }
 
   is_warned = not columns.has(:remarks) and rows.any(row => row.has(:rain))
-  with_shoot(() => {
+  with_shoot(two_days, () => {
     write_file("film/notes/2027-01-05.csv", notes)
     expect run_command("film --out day.eml")
       == CommandResult { stderr: if is_warned { remarks_warning } else { "" } }
