@@ -1,11 +1,8 @@
 // These tests run the real main on a simulated machine.
 import extra/mime
-import server/scenarios {
-  check_all_or_nothing, read_file, CommandResult, remove_file, run_command, start_command,
-  write_file,
-}
+import server/scenarios { CommandResult, remove_file, run_command, write_file }
 
-const production_txt = """
+pub const production_txt = """
   Title: Home
   From: Sam Okafor <sam@example.com>
   To: Priya Raman <priya@example.com>
@@ -13,7 +10,7 @@ const production_txt = """
   """
 
 // Runs `scene` on a machine whose folder film/ has production.txt and these files, and no others.
-fn with_shoot(files: [(Str, Str)], scene: fn()) {
+pub fn with_shoot(files: [(Str, Str)], scene: fn()) {
   all_files = [("production.txt", production_txt)] + files
   placed = all_files.map(((name, text)) => ("film/{name}", text))
   scenarios.run(
@@ -25,13 +22,6 @@ fn with_shoot(files: [(Str, Str)], scene: fn()) {
     scene,
   )
 }
-
-// The files of a shoot with no slips, for a test that needs none in particular.
-const two_days = [
-  ("breakdown.csv", "scene,eighths\n1,19\n2,4\n"),
-  ("notes/2027-01-04.csv", "scene,pages,complete\n1,1,no\n"),
-  ("notes/2027-01-05.csv", "scene,pages,complete\n1,2,yes\n"),
-]
 
 // Copies the draft to the file "shown". Then it saves the file "typed" over the draft, if there is
 // one, and ends with an error if there's a file "quit".
@@ -46,8 +36,61 @@ fn fake_editor() -> u8 {
   }
 }
 
-fn refusal(message: Str) -> CommandResult {
+// The files of a shoot with no slips, for a test that needs none in particular.
+pub const two_days = [
+  ("breakdown.csv", "scene,eighths\n1,19\n2,4\n"),
+  ("notes/2027-01-04.csv", "scene,pages,complete\n1,1,no\n"),
+  ("notes/2027-01-05.csv", "scene,pages,complete\n1,2,yes\n"),
+]
+
+pub const one_long_scene = [("breakdown.csv", "scene,pages\n1,1000\n")]
+
+pub const short_script = "scene,eighths\n3,12\n4,29\n4A,8\n"
+
+// In order. They cross the ends of months and years, and have gaps, a leap day and a far future.
+pub const calendar: List<Text> = [
+  "2026-09-30", "2026-10-01", "2026-12-31", "2027-01-04", "2027-01-05", "2027-01-10", "2027-02-01",
+  "2028-02-29", "9999-12-31",
+]
+
+pub type CalendarDay = Int where 0 <= it <= 8
+
+pub fn write_revision(date: Str, rows: Str) {
+  write_file("film/revisions/{date}.csv", "scene,pages,description\n{rows}")
+}
+
+pub fn refusal(message: Str) -> CommandResult {
   CommandResult { exit_code: 2, stderr: "dpr: {message}\n" }
+}
+
+pub const remove_totals = "remove this row of totals, or it would be counted as a scene"
+
+pub fn gap_warning(before: Str, after: Str) -> Text {
+  "dpr: nothing is dated between {before} and {after}, so check the year\n"
+}
+
+pub fn added_warning(number: Str) -> Text {
+  "dpr: scene {number} isn't in the breakdown, so it's listed as an added scene\n"
+}
+
+pub fn part_warning(number: Str) -> Text {
+  "dpr: scene {number}: \"yes\" on a part completes only that part\n"
+}
+
+pub const remarks_warning =
+  "dpr: only a column headed \"remarks\" goes into the report, and this day's notes have none\n"
+
+pub const unchanged_warning =
+  "dpr: the draft is unchanged. An editor with its own window has to be "
+    + "told to wait, as with EDITOR='code --wait'\n"
+
+pub fn subject_of(message: Str) -> Text? { mime.Headers.parse(message).get_text("Subject") }
+
+// Decodes an email's text with a reader that shares no code with the writer.
+pub fn text_of(message: Str) -> Text {
+  (part, problems) = mime.parse(message, mime.Limits {})
+  expect problems.is_empty()
+  part.text_strict().replace("\r\n", "\n")
 }
 
 test "the latest day is reported, and running again changes nothing" with scenarios {
@@ -67,16 +110,6 @@ test "an earlier day's report doesn't depend on later notes" with scenarios {
     expect printed.contains("Today: 1 0/8\nBefore today: 0/8\nShot so far: 1 0/8\n")
   })
 }
-
-// In order. They cross the ends of months and years, and have gaps, a leap day and a far future.
-const calendar: List<Text> = [
-  "2026-09-30", "2026-10-01", "2026-12-31", "2027-01-04", "2027-01-05", "2027-01-10", "2027-02-01",
-  "2028-02-29", "9999-12-31",
-]
-
-type CalendarDay = Int where 0 <= it <= 8
-
-const one_long_scene = [("breakdown.csv", "scene,pages\n1,1000\n")]
 
 // Writes these days' notes, in the order given, and asks for a report on every day of the calendar.
 // Each day shoots twice the pages of the one before, so a total shows which days went into it.
@@ -162,8 +195,6 @@ test "pages that are too many to add up are refused on any day so far" with scen
     expect run_command("film") == refusal("{path}: line 4: there are too many pages to add up")
   })
 }
-
-const remove_totals = "remove this row of totals, or it would be counted as a scene"
 
 const two_scenes = """
   scene,pages,description
@@ -349,63 +380,11 @@ test "a sheet in another encoding is refused, and not garbled" with scenarios {
   })
 }
 
-test "a reader that goes away ends the tool with 141" with scenarios {
-  with_shoot(two_days, () => {
-    process = start_command("film")
-    process.close_output()
-    expect process.wait_for_exit(1m) == 141
-  })
-}
-
-// Decodes an email's text with a reader that shares no code with the writer.
-fn text_of(message: Str) -> Text {
-  (part, problems) = mime.parse(message, mime.Limits {})
-  expect problems.is_empty()
-  part.text_strict().replace("\r\n", "\n")
-}
-
-test "the email goes from the assistant director to every producer" with scenarios {
-  with_shoot(two_days, () => {
-    unfolded = run_command("film").stdout.replace("\r\n ", " ")
-    lines = unfolded.lines()
-    expect lines.has("From: Sam Okafor <sam@example.com>")
-    expect lines.has("To: Priya Raman <priya@example.com>, lee@example.com")
-    expect lines.has("Subject: Home: daily progress report, day 2 (2027-01-05)")
-  })
-}
-
-test "the saved email has the preview's text, accents and all" with scenarios {
-  with_shoot(two_days, () => {
-    write_file("film/breakdown.csv", "scene,eighths,description\n1,19,INT. CAFÉ = HOME\n")
-    expect run_command("film --out day.eml") == CommandResult {}
-    text = text_of(read_file("day.eml") else "")
-    expect text == run_command("film --preview").stdout
-    expect text.contains("Scene 1: INT. CAFÉ = HOME\n")
-  })
-}
-
-test "any title and name make a valid email" (words: Text) with scenarios {
-  typed = words.replace("\n", "\t").replace("\r", "\t").replace("<", "").replace("@", "")
-  with_shoot(two_days, () => {
-    from = "From: {typed} <sam@example.com>"
-    write_file("film/production.txt", "Title: A{typed}\n{from}\nTo: lee@example.com")
-    expect text_of(run_command("film").stdout) == run_command("film --preview").stdout
-  })
-}
-
 test "an added scene is pointed out, in case it's a slip" with scenarios {
   with_shoot(two_days, () => {
     write_file("film/notes/2027-01-05.csv", "scene,pages,complete\n21,2,yes\n")
     expect run_command("film -o day.eml") == CommandResult { stderr: added_warning("21") }
   })
-}
-
-fn added_warning(number: Str) -> Text {
-  "dpr: scene {number} isn't in the breakdown, so it's listed as an added scene\n"
-}
-
-fn part_warning(number: Str) -> Text {
-  "dpr: scene {number}: \"yes\" on a part completes only that part\n"
 }
 
 test "a part's yes gets one warning for its scene, unless the day completes it" with scenarios {
@@ -430,305 +409,6 @@ test "a part's yes is warned of only on its own day, and even on a pickup" with 
     expect run_command("film --date 2027-01-06").stderr == part_warning("1")
     expect run_command("film").stderr == ""
   })
-}
-
-test "the email never replaces an input" with scenarios {
-  with_shoot(two_days, () => {
-    for name in ["production.txt", "breakdown.csv", "notes/2027-01-04.csv", "notes/day.eml"] {
-      before = read_file("film/{name}")
-      expect run_command("film --out film/{name}")
-        == refusal("film/{name}: --out can't be among the files that are read")
-      expect read_file("film/{name}") == before
-    }
-  })
-}
-
-test "the email is never saved in revisions/, even before there is one" with scenarios {
-  name = each("revisions", "revisions/2027-01-05.csv", "revisions/day.eml")
-  has_revisions = each(false, true)
-  with_shoot(two_days, () => {
-    if has_revisions { write_revision("2027-01-05", "2,omit") }
-    before = read_file("film/{name}")
-    expect run_command("film --out film/{name}")
-      == refusal("film/{name}: --out can't be among the files that are read")
-    expect read_file("film/{name}") == before
-    expect run_command("film --out film/revisions.eml") == CommandResult {}
-  })
-}
-
-test "a file that can't be saved is reported" with scenarios {
-  with_shoot(two_days, () => {
-    expect run_command("film --out nowhere/day.eml")
-      == CommandResult { exit_code: 3, stderr: "dpr: nowhere/day.eml: no such file or folder\n" }
-  })
-}
-
-// This saves a preview, since an email's Message-ID differs at each run.
-test "whatever fails, the saved file is the old one or the new one" with scenarios {
-  with_shoot(two_days, () => {
-    write_file("day.txt", "yesterday's")
-    check_all_or_nothing("film --preview --out day.txt")
-  })
-}
-
-// An editor draws on standard output, which would put its screen into a piped email.
-test "editing needs a file to save to" with scenarios {
-  with_shoot(two_days, () => {
-    result = run_command("film --edit")
-    expect result.exit_code == 2 and result.stdout == ""
-    expect result.stderr.contains("--edit needs --out")
-  })
-}
-
-fn subject_of(message: Str) -> Text? { mime.Headers.parse(message).get_text("Subject") }
-
-// Runs the command with an editor that saves `typed`, and returns the file that it wrote.
-fn edited(typed: [u8], options: Str = "") -> Text {
-  write_file("typed", typed)
-  expect run_command("film --edit --out edited {options}") == CommandResult {}
-  read_file("edited") else panic("nothing was written")
-}
-
-// Both the email and the preview have to say all of this, and nothing else.
-fn expect_edit_kept(typed: [u8], subject: Str, body: Str) {
-  expect edited(typed, "--preview") == body
-
-  message = edited(typed)
-  expect subject_of(message) == subject
-
-  // Every line of an email has an ending, even the last.
-  expect text_of(message) == body.trim_suffix("\n") + "\n"
-
-  // A mail server may cut or garble anything else.
-  expect message.is_ascii() and message.split_text("\r\n").all(line => line.size <= 998)
-}
-
-const unchanged_warning = "dpr: the draft is unchanged. An editor with its own window has to be "
-  + "told to wait, as with EDITOR='code --wait'\n"
-
-test "the editor is shown the report, and leaving it alone approves it with a warning"
-    with scenarios {
-  with_shoot(two_days, () => {
-    subject = "Home: daily progress report, day 1 (2027-01-04)"
-    body = run_command("film --date 2027-01-04 --preview").stdout
-    expect run_command("film --date 2027-01-04 --edit --out day.eml")
-      == CommandResult { stderr: unchanged_warning }
-    expect read_file("shown") == "Subject: {subject}\n\n{body}"
-
-    message = read_file("day.eml") else ""
-    expect subject_of(message) == subject
-    expect text_of(message) == body
-  })
-}
-
-// What an editor may do to a file that nobody has typed in.
-data Resave { has_mark: Bool, line_ending: LineEnding }
-
-table LineEnding | text: Str {
-  lf             | "\n"
-  crlf           | "\r\n"
-  cr             | "\r"
-}
-
-fn Resave.apply(self, text: Str) -> Text {
-  (if @has_mark { "\u{feff}" } else { "" }) + text.replace("\n", @line_ending.text)
-}
-
-test "there's a warning just when the subject and the text come back as they were shown" (
-  resave: Resave,
-  position: u16,
-) with scenarios {
-  title = each("Home", "Caf\u{fffd}  é")
-  command = "film --edit --out edited " + each("", "--preview")
-  with_shoot(two_days, () => {
-    write_file("film/production.txt", production_txt.replace("Home", title))
-    warned = CommandResult { stderr: unchanged_warning }
-    expect run_command(command) == warned
-    shown = read_file("shown") else panic("the editor wasn't started")
-
-    write_file("typed", resave.apply(shown))
-    expect run_command(command) == warned
-
-    var one_more_letter = copy shown
-    one_more_letter.insert(shown.first_bytes(Int(position) % (shown.size + 1)).size, "x")
-    new_subject = shown.replace("Subject: ", "Subject: Late: ")
-    no_subject = shown.cut_text("\n\n").1 else panic("the report follows an empty line")
-    for typed in [one_more_letter, new_subject, copy no_subject, shown + "\n"] {
-      write_file("typed", resave.apply(typed))
-      expect run_command(command) == CommandResult {}
-    }
-  })
-}
-
-test "the email and the preview have all the text that the editor saved" with scenarios {
-  body = each(
-    "Zoë wrapped the CAFÉ — 撮影終了 🎬\n",
-    "Before the dot\n.\nAfter the dot\n..\n.hidden\n",
-    ".\nCafé\n.\n",
-    "x".repeat(5000) + "\n",
-    "é".repeat(2000) + "\n" + "word ".repeat(500) + "\n",
-    "Spaces at the end  \n\ta tab\t\n \n\n\n",
-    "1 + 1 =\n=C3=A9 =3D =\n",
-    "\nTo: press@example.com\nSubject: another\n\nFrom here on\n",
-    "No line ending",
-  )
-  with_shoot(two_days, () => expect_edit_kept("Subject: Good news\n\n{body}", "Good news", body))
-}
-
-test "the email has the whole subject that the editor saved" with scenarios {
-  subject = each(
-    "Zoë: día 2 🎬",
-    "=?utf-8?q?not_encoded?=",
-    "x".repeat(2000),
-    "très long ".repeat(200) + "end",
-  )
-  with_shoot(two_days, () => expect_edit_kept("Subject: {subject}\n\nDone.\n", subject, "Done.\n"))
-}
-
-// The pieces of text that mail treats specially.
-table Piece   | text: Str {
-  line_ending | "\n"
-  dot         | "."
-  space       | " "
-  tab         | "\t"
-  equals      | "="
-  accent      | "é"
-  emoji       | "🎬"
-  word        | "From"
-  // With a piece or two more, this reaches the place where an encoded line is broken.
-  long_word   | "xxxxxxxxxxxxxxxxxxxxxxxxxxxxxxxxxxxxxxxxxxxxxxxxxxxxxxxxxxxxxxxxxxxxxxxx"
-}
-
-test "any edited text reaches the email" (before: List<Piece>, after: List<Piece>) with scenarios {
-  body = (before + [Piece.word] + after).map(piece => piece.text).join("")
-  with_shoot(two_days, () => expect_edit_kept("Subject: Good news\n\n{body}", "Good news", body))
-}
-
-test "an abandoned edit leaves the last email or preview as it was" with scenarios {
-  command = "film --edit --out day.eml " + each("", "--preview")
-  with_shoot(two_days, () => {
-    write_file("day.eml", "yesterday's")
-    write_file("typed", "Subject: Home\n\n")
-    expect run_command(command)
-      == CommandResult { exit_code: 1, stderr: "dpr: the draft is empty, so nothing was written\n" }
-
-    write_file("typed", "Subject: Home\n\nHalf typed")
-    write_file("quit", "")
-    result = run_command(command)
-    expect result.exit_code == 1 and result.stdout == ""
-    expect result.stderr.starts_with("dpr: the editor ended with an error and left your changes")
-    expect read_file("day.eml") == "yesterday's"
-  })
-}
-
-test "an edit that can't be saved is printed in full" with scenarios {
-  with_shoot(two_days, () => {
-    typed = "Subject: Zoë's news\n\nWe wrapped.\n.\nAll of it.\n"
-    write_file("typed", typed)
-    expect run_command("film --edit --out nowhere/day.eml") == CommandResult {
-      exit_code: 3,
-      stderr: "dpr: here is your draft:\n{typed}\ndpr: nowhere/day.eml: no such file or folder\n",
-    }
-  })
-}
-
-test "an edit is kept whichever line endings the editor saves" with scenarios {
-  typed = "Subject: Good news\n\nWe wrapped.\n\nSam\n".replace("\n", each("\r\n", "\r"))
-  with_shoot(two_days, () => expect_edit_kept(typed, "Good news", "We wrapped.\n\nSam\n"))
-}
-
-test "an edit in another encoding is refused and printed, and not mailed garbled" with scenarios {
-  command = "film --edit --out day.eml " + each("", "--preview")
-  with_shoot(two_days, () => {
-    write_file("typed", concat(["Subject: News\n\nWe wrapped the CAF", [0xc9], "."]))
-    expect run_command(command) == CommandResult {
-      exit_code: 1,
-      stderr: "dpr: here is your draft:\nSubject: News\n\nWe wrapped the CAF\u{fffd}.\n"
-        + "dpr: the editor didn't save the draft as UTF-8, so nothing was written\n",
-    }
-
-    expect read_file("day.eml") is none
-  })
-}
-
-test "a replacement character that was in the report doesn't stop an edit" with scenarios {
-  with_shoot(two_days, () => {
-    write_file("film/breakdown.csv", "scene,eighths,description\n1,19,CAF\u{fffd}\n")
-    report = run_command("film --preview").stdout
-    expect report.contains("CAF\u{fffd}")
-
-    body = report.replace("CAF\u{fffd}", "CAF?")
-    expect run_command("film --edit --out day.eml") == CommandResult { stderr: unchanged_warning }
-    expect text_of(read_file("day.eml") else "") == body
-
-    amended = body + "We wrapped.\n"
-    expect_edit_kept("Subject: News\n\n{amended}", "News", amended)
-  })
-}
-
-test "an accent that's put right, but saved in another encoding, isn't mailed garbled"
-    with scenarios {
-  with_shoot(two_days, () => {
-    write_file("film/breakdown.csv", "scene,eighths,description\n1,19,CAF\u{fffd}\n")
-    write_file("typed", concat(["Subject: News\n\nScene 1: CAF", [0xc9], "\n"]))
-    expect run_command("film --edit --out day.eml").exit_code == 1
-    expect read_file("day.eml") is none
-  })
-}
-
-test "an edit in UTF-16 is refused, and printed so that it can be read" with scenarios {
-  with_shoot(two_days, () => {
-    write_file("typed", "We wrapped.".bytes.flat_map(byte => [byte, 0]))
-    expect run_command("film --edit --out day.eml") == CommandResult {
-      exit_code: 1,
-      stderr: "dpr: here is your draft:\nWe wrapped.\n"
-        + "dpr: the editor didn't save the draft as UTF-8, so nothing was written\n",
-    }
-  })
-}
-
-type Encoding = utf8 | latin1 | utf16_little | utf16_big
-
-// All of these are in Latin-1, so each has the same number in every encoding.
-table Letter | char: Char {
-  plain      | 'e'
-  acute      | 'é'
-  pound      | '£'
-  line_end   | '\n'
-}
-
-fn Encoding.encode(self, letter: Letter) -> List<u8> {
-  number = u8(Int(letter.char))
-  match self {
-    :utf8 => concat(["{letter.char}"])
-    :latin1 => [number]
-    :utf16_little => [number, 0]
-    :utf16_big => [0, number]
-  }
-}
-
-test "whatever the report had, an edit is mailed as it was typed or not at all" (
-  encoding: Encoding,
-  letters: List<Letter>,
-) with scenarios {
-  typed = [Letter.plain] + letters + [Letter.line_end]
-  text = typed.map(letter => "{letter.char}").join("")
-  saved = typed.flat_map(letter => encoding.encode(letter))
-  description = each("CAFÉ", "\u{fffd}", "\u{1b}").repeat(typed.size)
-  with_shoot(two_days, () => {
-    write_file("film/breakdown.csv", "scene,eighths,description\n1,19,{description}\n")
-    write_file("typed", saved)
-    exit_code = run_command("film --edit --out day.eml").exit_code
-    if saved == text.bytes {
-      expect exit_code == 0 and text_of(read_file("day.eml") else "") == text
-    } else {
-      expect exit_code == 1 and read_file("day.eml") is none
-    }
-  })
-}
-
-fn write_revision(date: Str, rows: Str) {
-  write_file("film/revisions/{date}.csv", "scene,pages,description\n{rows}")
 }
 
 // Each revision lengthens the scene by its own power of two, and each day shoots more than all of
@@ -1469,8 +1149,6 @@ test "what's a part depends on that day's revised script" with scenarios {
   })
 }
 
-const short_script = "scene,eighths\n3,12\n4,29\n4A,8\n"
-
 const ditto_mark = "a quote by itself looks like a ditto mark, so write out what it stands for"
 
 test "ditto marks in different columns don't lose the second row" with scenarios {
@@ -1560,10 +1238,6 @@ test "quotes that aren't ditto marks are read" with scenarios {
   with_shoot(files, () => {
     expect run_command("film --preview") == CommandResult { stdout }
   })
-}
-
-fn gap_warning(before: Str, after: Str) -> Text {
-  "dpr: nothing is dated between {before} and {after}, so check the year\n"
 }
 
 test "notes with last year's date still get a report, but with a warning" with scenarios {
@@ -1708,73 +1382,6 @@ test "notes that are saved in revisions/ don't stop an earlier day's report" wit
     expect run_command("film --date 2027-01-04 --preview") == CommandResult { stdout }
   })
 }
-
-fn refusal_of_recipients(typed: Str) -> CommandResult {
-  CommandResult {
-    exit_code: 1,
-    stderr: "dpr: here is your draft:\n{typed}\ndpr: recipients go in production.txt, "
-      + "and the draft has a To:, Cc: or Bcc: line at its top, so nothing was written\n",
-  }
-}
-
-test "a Bcc: line under the subject is refused and printed, and not shown to everyone"
-    with scenarios {
-  command = "film --edit --out day.eml " + each("", "--preview")
-  with_shoot(two_days, () => {
-    typed = "Subject: Home\nBcc: bond@example.com\n\nWe wrapped.\n"
-    write_file("typed", typed)
-    write_file("day.eml", "yesterday's")
-    expect run_command(command) == refusal_of_recipients(typed)
-    expect read_file("day.eml") == "yesterday's"
-  })
-}
-
-test "a title that looks like a To: line doesn't stop an edit" with scenarios {
-  with_shoot(two_days, () => {
-    write_file("film/production.txt", production_txt.replace("Home", "To: Sir"))
-    expect run_command("film --edit --out day.eml") == CommandResult { stderr: unchanged_warning }
-    expect text_of(read_file("day.eml") else "").starts_with("To: Sir\n")
-  })
-}
-
-table DraftLine | text: Str               | is_recipient: Bool {
-  empty         | ""                      | false
-  spaces        | " \t\u{a0}"             | false
-  subject       | "Subject: To: all"      | false
-  today         | "Today: 2 3/8"          | false
-  no_colon      | "To the producers"      | false
-  mention       | "Ask to: cc: Bond"      | false
-  to            | "To: press@example.com" | true
-  bare_to       | "tO:"                   | true
-  cc            | "CC:bond@example.com"   | true
-  bcc           | "bcc: Zoë"              | true
-}
-
-test "a draft is refused just when its first paragraph names a recipient" (
-  resave: Resave,
-  lines: List<DraftLine>,
-) with scenarios {
-  paragraphs = lines.split_where(line => line is :empty | :spaces)
-  is_refused = paragraphs.first_where(paragraph => not paragraph.is_empty()) is some(first)
-    and first.any(line => line.is_recipient)
-  typed = resave.apply(lines.map(line => "{line.text}\n").join("") + "\nWe wrapped.\n")
-  with_shoot(two_days, () => {
-    write_file("typed", typed)
-    result = run_command("film --edit --out day.eml")
-    if is_refused {
-      // A terminal isn't sent a CR by itself.
-      printed = if resave.line_ending == :cr { typed.replace("\r", `\x0d`) } else { copy typed }
-      expect result == refusal_of_recipients(printed)
-      expect read_file("day.eml") is none
-    } else {
-      expect result == CommandResult {}
-      expect text_of(read_file("day.eml") else "").ends_with("We wrapped.\n")
-    }
-  })
-}
-
-const remarks_warning =
-  "dpr: only a column headed \"remarks\" goes into the report, and this day's notes have none\n"
 
 test "remarks under another heading are left out, but with a warning" with scenarios {
   files = [
