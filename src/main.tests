@@ -276,87 +276,6 @@ test "misnamed notes are refused, and a spreadsheet's lock is passed over" with 
   })
 }
 
-// When iCloud takes a file off the disk, it leaves a hidden one in its place.
-fn write_placeholder(date: Str) { write_file("film/notes/.{date}.csv.icloud", "placeholder\n") }
-
-fn refusal_until_downloaded(date: Str) -> CommandResult {
-  refusal("film/notes: download the notes for {date}, which iCloud has taken off this disk")
-}
-
-test "an earlier day that's only in iCloud stops the report, and isn't left out" with scenarios {
-  command = "film --preview " + each("", "--date 2027-01-05")
-  with_shoot(two_days, () => {
-    remove_file("film/notes/2027-01-04.csv")
-    write_placeholder("2027-01-04")
-    expect run_command(command) == refusal_until_downloaded("2027-01-04")
-  })
-}
-
-test "a latest day that's only in iCloud stops all but an earlier day's report" with scenarios {
-  with_shoot(two_days, () => {
-    first_day = run_command("film --preview --date 2027-01-04")
-    remove_file("film/notes/2027-01-05.csv")
-    write_placeholder("2027-01-05")
-    expect run_command("film --preview") == refusal_until_downloaded("2027-01-05")
-    expect run_command("film --date 2027-01-05") == refusal_until_downloaded("2027-01-05")
-    expect run_command("film --preview --date 2027-01-04") == first_day
-  })
-}
-
-test "a placeholder beside its file is passed over, as other hidden files are" with scenarios {
-  with_shoot(two_days, () => {
-    usual = run_command("film --preview")
-    write_placeholder("2027-01-04")
-    for name in [
-      ".2027-01-03.csv.swp",
-      ".2027-01-03.csv",
-      ".2027-01-03.icloud",
-      ".2027-01-03.csv.icloud~",
-      "..2027-01-03.csv.icloud",
-      ".2027-1-3.csv.icloud",
-      ".2026-02-30.csv.icloud",
-      ".icloud",
-      ".2027-01-03.csv.ICLOUD",
-      ".2027-01-03 2.csv.icloud",
-    ] {
-      write_file("film/notes/{name}", "junk")
-    }
-
-    expect run_command("film --preview") == usual
-  })
-}
-
-type Stored = day_off | on_disk | in_icloud | in_both
-
-test "a report has every day that was worked, or else names the first one to download" (
-  stored: [Stored; 9],
-  wanted: CalendarDay?,
-) with scenarios {
-  with_shoot(one_long_scene, () => {
-    write_file("film/notes/.keep", "")
-    for day, date in calendar {
-      if stored[day] is :in_icloud | :in_both { write_placeholder(date) }
-      if stored[day] is :on_disk | :in_both {
-        write_file("film/notes/{date}.csv", "scene,eighths,complete\n1,8,no\n")
-      }
-    }
-
-    option = if wanted is some(day) { "--date {calendar[day]}" } else { "" }
-    result = run_command("film --preview {option}")
-
-    so_far = stored[..(wanted else 8) + 1]
-    worked = so_far.count(day => day != :day_off)
-    if so_far.find(:in_icloud) is some(day) {
-      expect result == refusal_until_downloaded(calendar[day])
-    } else if worked == 0 or (wanted is some(day) and stored[day] == :day_off) {
-      expect result.exit_code == 2 and result.stderr.contains("there are no notes")
-    } else {
-      expect result.exit_code == 0 and result.stdout.contains("\nDay {worked}, ")
-      expect result.stdout.contains("Shot so far: {worked} 0/8\n")
-    }
-  })
-}
-
 test "missing files are named" with scenarios {
   with_shoot(two_days, () => {
     expect run_command("film --date 2027-01-06")
@@ -377,37 +296,6 @@ test "a sheet in another encoding is refused, and not garbled" with scenarios {
     write_file("film/breakdown.csv", concat(["scene,eighths,description\n1,19,CAF", [0xc9], "\n"]))
     expect run_command("film")
       == refusal("film/breakdown.csv: save this file as UTF-8, which a spreadsheet calls CSV UTF-8")
-  })
-}
-
-test "an added scene is pointed out, in case it's a slip" with scenarios {
-  with_shoot(two_days, () => {
-    write_file("film/notes/2027-01-05.csv", "scene,pages,complete\n21,2,yes\n")
-    expect run_command("film -o day.eml") == CommandResult { stderr: added_warning("21") }
-  })
-}
-
-test "a part's yes gets one warning for its scene, unless the day completes it" with scenarios {
-  with_shoot(two_days, () => {
-    (rows, stderr) = each(
-      ("1pt,1/8,no", ""),
-      ("1pt,1/8,yes\n1 pt 2,1/8,y\n1pt,0,yes\n1,1/8,no", part_warning("1")),
-      ("2pt,1/8,yes\n1pt,1/8,yes", part_warning("2") + part_warning("1")),
-      ("1pt,1/8,yes\n1,0,yes\n2pt,1/8,yes", part_warning("2")),
-      ("1,0,yes\n1pt,1/8,yes", ""),
-      ("9pt,1/8,yes", added_warning("9PT")),
-    )
-    write_file("film/notes/2027-01-05.csv", "scene,pages,complete\n{rows}\n")
-    expect run_command("film -o day.eml") == CommandResult { stderr }
-  })
-}
-
-test "a part's yes is warned of only on its own day, and even on a pickup" with scenarios {
-  with_shoot(two_days, () => {
-    write_file("film/notes/2027-01-06.csv", "scene,pages,complete\n1pt,1/8,yes\n")
-    write_file("film/notes/2027-01-07.csv", "scene,pages,complete\n1pt,1/8,no\n")
-    expect run_command("film --date 2027-01-06").stderr == part_warning("1")
-    expect run_command("film").stderr == ""
   })
 }
 
@@ -483,21 +371,6 @@ test "a misnamed revision is refused, and clutter and empty revisions change not
   })
 }
 
-test "a revision that's only in iCloud stops the reports from its date on" with scenarios {
-  with_shoot(two_days, () => {
-    (first_day, latest) =
-      (run_command("film --preview --date 2027-01-04"), run_command("film --preview"))
-    write_file("film/revisions/.2027-01-06.csv.icloud", "placeholder\n")
-    expect run_command("film --preview") == latest
-
-    write_file("film/revisions/.2027-01-05.csv.icloud", "placeholder\n")
-    expect run_command("film") == refusal(
-      "film/revisions: download the revision for 2027-01-05, which iCloud has taken off this disk"
-    )
-    expect run_command("film --preview --date 2027-01-04") == first_day
-  })
-}
-
 test "revisions that can't be listed aren't taken for none" with scenarios {
   with_shoot(two_days, () => {
     write_file("film/revisions", "an alias")
@@ -507,7 +380,7 @@ test "revisions that can't be listed aren't taken for none" with scenarios {
   })
 }
 
-const four_scenes = """
+pub const four_scenes = """
   scene,pages,description
   1,2 3/8,INT. KITCHEN - DAY
   2,4/8,EXT. PORCH - DAY
@@ -825,18 +698,6 @@ test "a scene can't be omitted twice" with scenarios {
   ]
   message = "film/revisions/2027-01-05.csv: line 3: "
     + "this scene can't be omitted, since the script doesn't have it at this date"
-  with_shoot(files, () => { expect run_command("film --preview") == refusal(message) })
-}
-
-test "a revision from before the shoot that's only in iCloud stops the report" with scenarios {
-  files = [
-    ("breakdown.csv", four_scenes),
-    ("notes/2027-01-04.csv", "scene,pages,complete\n1,2 3/8,yes\n2,3/8,no\n"),
-    ("notes/2027-01-05.csv", "scene,pages,complete\n2,3/8,yes\n2A,5/8,yes\n1,1/8,yes\n"),
-    ("revisions/.2027-01-03.csv.icloud", "placeholder\n"),
-  ]
-  message = "film/revisions: "
-    + "download the revision for 2027-01-03, which iCloud has taken off this disk"
   with_shoot(files, () => { expect run_command("film --preview") == refusal(message) })
 }
 
@@ -1240,98 +1101,6 @@ test "quotes that aren't ditto marks are read" with scenarios {
   })
 }
 
-test "notes with last year's date still get a report, but with a warning" with scenarios {
-  files = [
-    ("breakdown.csv", short_script),
-    ("notes/2027-01-04.csv", "scene,pages,complete\n4,1,no\n"),
-    ("notes/2027-01-05.csv", "scene,pages,complete\n3,1,no\n"),
-    ("notes/2026-01-06.csv", "scene,pages,complete\n4A,1,yes\n"),
-  ]
-  stdout = """
-    Home
-    Daily progress report
-    Day 3, Tuesday 5 January 2027
-
-    PAGES
-    Today: 1 0/8
-    Before today: 2 0/8
-    Shot so far: 3 0/8
-    Remaining: 3 1/8
-    Script total: 6 1/8
-
-    SCENES
-    Completed today: 0
-    Completed so far: 1 of 3
-
-    TODAY'S SCENES
-    Scene 3
-      Shot 1 0/8, credited 1 0/8. Not complete, at 1 0/8 of 1 4/8.
-
-    ADDED SCENES (not in the breakdown, so no credit)
-    None
-
-    PICKUPS (completed on an earlier day, so no credit)
-    None
-
-    """
-  stderr = gap_warning("2026-01-06", "2027-01-04")
-  with_shoot(files, () => {
-    expect run_command("film --preview") == CommandResult { stdout, stderr }
-  })
-}
-
-test "a revision with last year's date is warned of, before anything else is" with scenarios {
-  with_shoot(two_days, () => {
-    write_revision("2026-01-05", "2,1")
-    write_file("film/notes/2027-01-05.csv", "scene,pages,complete\n1pt,1,yes\n9,1,no\n")
-    expect run_command("film --edit --out day.eml") == CommandResult {
-      stderr: gap_warning("2026-01-05", "2027-01-04")
-        + added_warning("9")
-        + part_warning("1")
-        + unchanged_warning,
-    }
-  })
-}
-
-// How long after the previous date a file is dated.
-table Wait       | days: Int | is_warned_of: Bool {
-  overnight      | 1         | false
-  three_months   | 91        | false
-  longest_silent | 180       | false
-  a_day_longer   | 181       | true
-  a_year         | 364       | true
-  a_century      | 36_500    | true
-}
-
-type Dated = notes | revision | both
-
-test "each gap of over 180 days up to the report's date is warned of, earliest first" (
-  files: List<(Wait, Dated)>,
-) with scenarios {
-  with_shoot(one_long_scene, () => {
-    var date = time.Date.of(2026, 1, 6) else panic("that's a date")
-    var stderr = "", warnings = Map<Text, Text>()
-    for at, (wait, dated) in files.first_items(12) {
-      previous = date
-      date = previous.plus_days(wait.days) else panic("twelve centuries fit")
-      if at > 0 and wait.is_warned_of { stderr.add(gap_warning("{previous}", "{date}")) }
-      if dated != :notes { write_revision("{date}", "") }
-      if dated != :revision {
-        write_file("film/notes/{date}.csv", "scene,pages,complete\n")
-        warnings["{date}"] = stderr
-      }
-    }
-
-    for day, expected in warnings {
-      expect run_command("film --date {day} --out day.eml") == CommandResult { stderr: expected }
-    }
-
-    if warnings.values().last() is some(latest) {
-      expect run_command("film --out day.eml") == CommandResult { stderr: latest }
-    }
-  })
-}
-
 const misplaced_notes = `this looks like a day's notes, since it has the heading "complete", `
   + "so move it to notes/ or else remove that column"
 
@@ -1380,93 +1149,5 @@ test "notes that are saved in revisions/ don't stop an earlier day's report" wit
     """
   with_shoot(notes_among_revisions, () => {
     expect run_command("film --date 2027-01-04 --preview") == CommandResult { stdout }
-  })
-}
-
-test "remarks under another heading are left out, but with a warning" with scenarios {
-  files = [
-    ("breakdown.csv", short_script),
-    ("notes/2027-01-04.csv", "scene,pages,complete,notes\n3,1,no,Lost an hour to rain\n"),
-  ]
-  stdout = """
-    Home
-    Daily progress report
-    Day 1, Monday 4 January 2027
-
-    PAGES
-    Today: 1 0/8
-    Before today: 0/8
-    Shot so far: 1 0/8
-    Remaining: 5 1/8
-    Script total: 6 1/8
-
-    SCENES
-    Completed today: 0
-    Completed so far: 0 of 3
-
-    TODAY'S SCENES
-    Scene 3
-      Shot 1 0/8, credited 1 0/8. Not complete, at 1 0/8 of 1 4/8.
-
-    ADDED SCENES (not in the breakdown, so no credit)
-    None
-
-    PICKUPS (completed on an earlier day, so no credit)
-    None
-
-    """
-  with_shoot(files, () => {
-    expect run_command("film --preview") == CommandResult { stdout, stderr: remarks_warning }
-  })
-}
-
-test "the warning about remarks follows those about scenes, and only on its own day"
-    with scenarios {
-  with_shoot(two_days, () => {
-    write_file("film/notes/2027-01-04.csv", "scene,pages,complete,notes\n1pt,1,y,Rain\n9,1,n,Sun\n")
-    expect run_command("film --date 2027-01-04 --edit --out day.eml") == CommandResult {
-      stderr: added_warning("9") + part_warning("1") + remarks_warning + unchanged_warning,
-    }
-
-    expect run_command("film --out day.eml") == CommandResult {}
-  })
-}
-
-table Heading | text: Str {
-  remarks     | " Remarks"
-  notes       | "notes"
-  description | "description"
-  unnamed     | ""
-  blank       | " "
-}
-
-table Cell | text: Str {
-  empty    | ""
-  spaces   | " \u{a0}"
-  quotes   | "\"\""
-  rain     | "Rain"
-}
-
-test "notes with no remarks column are warned of just when another column has text" (
-  headings: [Heading; 3],
-  rows: List<[Cell; 3]>,
-) with scenarios {
-  // A sheet may have any number of unnamed columns, but can't repeat a name.
-  var columns = List<Heading>()
-  for heading in headings {
-    columns.push(if columns.has(heading) { Heading.unnamed } else { heading })
-  }
-
-  count = each("Pages", "eighths")
-  var notes = "{columns[0].text},scene,{columns[1].text},{count},{columns[2].text},COMPLETE\n"
-  for row in rows {
-    notes.add("{row[0].text},1,{row[1].text},1,{row[2].text},no\n")
-  }
-
-  is_warned = not columns.has(:remarks) and rows.any(row => row.has(:rain))
-  with_shoot(two_days, () => {
-    write_file("film/notes/2027-01-05.csv", notes)
-    expect run_command("film --out day.eml")
-      == CommandResult { stderr: if is_warned { remarks_warning } else { "" } }
   })
 }
