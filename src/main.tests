@@ -57,6 +57,8 @@ pub const four_scenes = """
 
 pub const short_script = "scene,eighths\n3,12\n4,29\n4A,8\n"
 
+pub const three_scenes = "scene,eighths\n3,12\n4,29\n7,8\n"
+
 // In order. They cross the ends of months and years, and have gaps, a leap day and a far future.
 pub const calendar: List<Text> = [
   "2026-09-30", "2026-10-01", "2026-12-31", "2027-01-04", "2027-01-05", "2027-01-10", "2027-02-01",

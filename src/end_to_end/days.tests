@@ -1,6 +1,8 @@
 // Which days go into a report.
-import server/scenarios { remove_file, run_command, write_file }
-import ../main { CalendarDay, calendar, one_long_scene, refusal, subject_of, two_days, with_shoot }
+import server/scenarios { CommandResult, remove_file, run_command, write_file }
+import ../main {
+  CalendarDay, calendar, one_long_scene, refusal, subject_of, three_scenes, two_days, with_shoot,
+}
 
 test "the latest day is reported, and running again changes nothing" with scenarios {
   with_shoot(two_days, () => {
@@ -72,6 +74,48 @@ test "a scene is completed by the earliest date that says so" with scenarios {
     printed = run_command("film --preview --date 2027-01-10").stdout
     expect printed.contains("Today: 0/8\nBefore today: 2 4/8\nShot so far: 2 4/8\n")
     expect printed.ends_with("so no credit)\nScene 2\n  Shot 2/8.\n")
+  })
+}
+
+test "a day with no rows counts, and pickups stay pickups whatever later days say" with scenarios {
+  files = [
+    ("breakdown.csv", three_scenes),
+    ("notes/2027-01-04.csv", "scene,pages,complete\n9,4/8,yes\n7,1,yes\n"),
+    ("notes/2027-01-05.csv", "scene,pages,complete\n"),
+    ("notes/2027-01-06.csv", "scene,pages,complete\n7,1/8,no\n"),
+    ("notes/2027-01-07.csv", "scene,pages,complete\n9,1/8,no\n7,2/8,yes\n"),
+  ]
+  stdout = """
+    Home
+    Daily progress report
+    Day 4, Thursday 7 January 2027
+
+    PAGES
+    Today: 0/8
+    Before today: 1 0/8
+    Shot so far: 1 0/8
+    Remaining: 5 1/8
+    Script total: 6 1/8
+
+    SCENES
+    Completed today: 0
+    Completed so far: 1 of 3
+
+    TODAY'S SCENES
+    None
+
+    ADDED SCENES (not in the breakdown, so no credit)
+    None
+
+    PICKUPS (completed on an earlier day, so no credit)
+    Scene 9
+      Shot 1/8.
+    Scene 7
+      Shot 2/8.
+
+    """
+  with_shoot(files, () => {
+    expect run_command("film --preview") == CommandResult { stdout }
   })
 }
 

@@ -2,7 +2,7 @@
 import server/scenarios {
   CommandResult, check_all_or_nothing, read_file, run_command, start_command, write_file,
 }
-import ../main { refusal, text_of, two_days, with_shoot, write_revision }
+import ../main { refusal, text_of, three_scenes, two_days, with_shoot, write_revision }
 
 test "the email goes from the assistant director to every producer" with scenarios {
   with_shoot(two_days, () => {
@@ -41,6 +41,18 @@ test "the email never replaces an input" with scenarios {
         == refusal("film/{name}: --out can't be among the files that are read")
       expect read_file("film/{name}") == before
     }
+  })
+}
+
+test "a preview is never saved as a new day's notes" with scenarios {
+  files = [
+    ("breakdown.csv", three_scenes),
+    ("notes/2027-01-04.csv", "scene,pages,complete\n3,1,no\n"),
+  ]
+  message = "film/notes/2027-01-05.csv: --out can't be among the files that are read"
+  with_shoot(files, () => {
+    expect run_command("film --out film/notes/2027-01-05.csv --preview") == refusal(message)
+    expect read_file("film/notes/2027-01-05.csv") is none
   })
 }
 

@@ -1,6 +1,6 @@
 // Parts of scenes, such as 4pt.
 import server/scenarios { CommandResult, run_command }
-import ../main { added_warning, part_warning, with_shoot }
+import ../main { added_warning, part_warning, three_scenes, with_shoot }
 
 const lettered_scenes = """
   scene,pages,description
@@ -126,6 +126,51 @@ test "an earlier day's part is credited too" with scenarios {
     """
   with_shoot(files, () => {
     expect run_command("film --preview") == CommandResult { stdout }
+  })
+}
+
+test "a part of a completed scene is a pickup, and its yes is still warned of" with scenarios {
+  files = [
+    ("breakdown.csv", three_scenes),
+    ("notes/2027-01-04.csv", "scene,pages,complete\n4,3,yes\n"),
+    (
+      "notes/2027-01-05.csv",
+      "scene,pages,complete,remarks\n4pt,3/8,yes,Insert of the map\n3,5/8,no,\n",
+    ),
+  ]
+  stdout = """
+    Home
+    Daily progress report
+    Day 2, Tuesday 5 January 2027
+
+    PAGES
+    Today: 5/8
+    Before today: 3 0/8
+    Shot so far: 3 5/8
+    Remaining: 2 4/8
+    Script total: 6 1/8
+    The pages remaining include 5/8 not shot in completed scenes.
+
+    SCENES
+    Completed today: 0
+    Completed so far: 1 of 3
+
+    TODAY'S SCENES
+    Scene 3
+      Shot 5/8, credited 5/8. Not complete, at 5/8 of 1 4/8.
+
+    ADDED SCENES (not in the breakdown, so no credit)
+    None
+
+    PICKUPS (completed on an earlier day, so no credit)
+    Scene 4
+      Shot 3/8.
+      Insert of the map
+
+    """
+  stderr = part_warning("4")
+  with_shoot(files, () => {
+    expect run_command("film --preview") == CommandResult { stdout, stderr }
   })
 }
 

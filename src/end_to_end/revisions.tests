@@ -1,8 +1,8 @@
 // Revisions to the script.
 import server/scenarios { CommandResult, run_command, write_file }
 import ../main {
-  added_warning, calendar, four_scenes, refusal, remove_totals, two_days, with_shoot,
-  write_revision,
+  added_warning, calendar, four_scenes, gap_warning, refusal, remove_totals, three_scenes, two_days,
+  with_shoot, write_revision,
 }
 
 test "a report gives the day's revisions, and what they took back" with scenarios {
@@ -261,6 +261,56 @@ test "the first day's report has every revision so far" with scenarios {
   })
 }
 
+test "a revision from long before the shoot may replace every scene" with scenarios {
+  files = [
+    ("breakdown.csv", three_scenes),
+    ("revisions/2026-07-07.csv", "scene,pages\n3,omit\n4,omit\n7,omit\n8,2 1/8\n"),
+    ("notes/2027-01-04.csv", "scene,pages,complete\n8,1,no\n"),
+  ]
+  stdout = """
+    Home
+    Daily progress report
+    Day 1, Monday 4 January 2027
+
+    PAGES
+    Today: 1 0/8
+    Before today: 0/8
+    Shot so far: 1 0/8
+    Remaining: 1 1/8
+    Script total: 2 1/8
+
+    SCENES
+    Completed today: 0
+    Completed so far: 0 of 1
+
+    SCRIPT REVISIONS
+    Script was 6 1/8, plus 2 1/8, less 6 1/8, now 2 1/8.
+    Scene 3
+      Omitted on 2026-07-07, was 1 4/8.
+    Scene 4
+      Omitted on 2026-07-07, was 3 5/8.
+    Scene 7
+      Omitted on 2026-07-07, was 1 0/8.
+    Scene 8
+      Added on 2026-07-07, at 2 1/8.
+
+    TODAY'S SCENES
+    Scene 8
+      Shot 1 0/8, credited 1 0/8. Not complete, at 1 0/8 of 2 1/8.
+
+    ADDED SCENES (not in the breakdown, so no credit)
+    None
+
+    PICKUPS (completed on an earlier day, so no credit)
+    None
+
+    """
+  stderr = gap_warning("2026-07-07", "2027-01-04")
+  with_shoot(files, () => {
+    expect run_command("film --preview") == CommandResult { stdout, stderr }
+  })
+}
+
 // Each revision lengthens the scene by its own power of two, and each day shoots more than all of
 // it. So the totals show which revisions came before which days.
 test "a report has the revisions up to its date, and lists those since the day before" (
@@ -386,6 +436,18 @@ test "a misnamed revision is refused, and clutter and empty revisions change not
     expect run_command("film") == refusal(
       "film/revisions/2027-1-6.csv: name each revision by its date, as in 2027-01-04.csv"
     )
+  })
+}
+
+test "a misnamed revision stops even an earlier day's report" with scenarios {
+  files = [
+    ("breakdown.csv", three_scenes),
+    ("notes/2027-01-04.csv", "scene,pages,complete\n3,1,no\n"),
+    ("revisions/2027-1-9.csv", "scene,pages\n4,2\n"),
+  ]
+  message = "film/revisions/2027-1-9.csv: name each revision by its date, as in 2027-01-04.csv"
+  with_shoot(files, () => {
+    expect run_command("film --date 2027-01-04 --preview") == refusal(message)
   })
 }
 

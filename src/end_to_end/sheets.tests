@@ -1,6 +1,8 @@
 // What the sheets may hold, and the mistakes in them.
 import server/scenarios { CommandResult, run_command, write_file }
-import ../main { refusal, remove_totals, short_script, two_days, with_shoot }
+import ../main {
+  added_warning, refusal, remove_totals, short_script, three_scenes, two_days, with_shoot,
+}
 
 test "a mistake on any day so far is shown with its file and line" with scenarios {
   with_shoot(two_days, () => {
@@ -133,6 +135,16 @@ test "a ditto mark is refused in a revision, even with a space after it" with sc
   })
 }
 
+test "a quote that's left open doesn't take in the next row" with scenarios {
+  files = [
+    ("breakdown.csv", three_scenes),
+    ("notes/2027-01-04.csv", "scene,pages,complete,remarks\n3,1,no,\"Cut\n4,2,no,Rig at 7\"\n"),
+  ]
+  message = "film/notes/2027-01-04.csv: line 2: "
+    + "a quote seems to take in the next row, so remove it or put its cell on one line"
+  with_shoot(files, () => { expect run_command("film --preview") == refusal(message) })
+}
+
 test "quotes that aren't ditto marks are read" with scenarios {
   notes = [
     "scene,pages,complete,remarks",
@@ -180,5 +192,48 @@ test "quotes that aren't ditto marks are read" with scenarios {
     """
   with_shoot(files, () => {
     expect run_command("film --preview") == CommandResult { stdout }
+  })
+}
+
+test "an export with tabs and padding is read, and 07 isn't scene 7" with scenarios {
+  files = [
+    ("breakdown.csv", three_scenes),
+    (
+      "notes/2027-01-04.csv",
+      "\u{feff}Complete\tRemarks\tEIGHTHS\tScene\t\r\n\t\t\t\t\r\nN\tRain,  then sun\t5\t 7 \t\r\ny\t\t2\t07\t\r\nY\t\t6\t7\t\r\n",
+    ),
+  ]
+  stdout = """
+    Home
+    Daily progress report
+    Day 1, Monday 4 January 2027
+
+    PAGES
+    Today: 1 0/8
+    Before today: 0/8
+    Shot so far: 1 0/8
+    Remaining: 5 1/8
+    Script total: 6 1/8
+
+    SCENES
+    Completed today: 1
+    Completed so far: 1 of 3
+
+    TODAY'S SCENES
+    Scene 7
+      Shot 1 3/8, credited 1 0/8. Complete, at 1 0/8 of 1 0/8.
+      Rain, then sun
+
+    ADDED SCENES (not in the breakdown, so no credit)
+    Scene 07
+      Shot 2/8. Complete.
+
+    PICKUPS (completed on an earlier day, so no credit)
+    None
+
+    """
+  stderr = added_warning("07")
+  with_shoot(files, () => {
+    expect run_command("film --preview") == CommandResult { stdout, stderr }
   })
 }

@@ -2,8 +2,8 @@
 import time
 import server/scenarios { CommandResult, run_command, write_file }
 import ../main {
-  added_warning, gap_warning, one_long_scene, part_warning, remarks_warning, short_script, two_days,
-  unchanged_warning, with_shoot, write_revision,
+  added_warning, gap_warning, one_long_scene, part_warning, remarks_warning, short_script,
+  three_scenes, two_days, unchanged_warning, with_shoot, write_revision,
 }
 
 test "a revision with last year's date is warned of, before anything else is" with scenarios {
@@ -175,6 +175,46 @@ test "remarks under another heading are left out, but with a warning" with scena
     """
   with_shoot(files, () => {
     expect run_command("film --preview") == CommandResult { stdout, stderr: remarks_warning }
+  })
+}
+
+test "text in a column with no heading gets the warning about remarks" with scenarios {
+  files = [
+    ("breakdown.csv", three_scenes),
+    ("notes/2027-01-04.csv", "scene,,pages,,complete\n3,,4/8,,no\n4,Rain,1,,no\n"),
+  ]
+  stdout = """
+    Home
+    Daily progress report
+    Day 1, Monday 4 January 2027
+
+    PAGES
+    Today: 1 4/8
+    Before today: 0/8
+    Shot so far: 1 4/8
+    Remaining: 4 5/8
+    Script total: 6 1/8
+
+    SCENES
+    Completed today: 0
+    Completed so far: 0 of 3
+
+    TODAY'S SCENES
+    Scene 3
+      Shot 4/8, credited 4/8. Not complete, at 4/8 of 1 4/8.
+    Scene 4
+      Shot 1 0/8, credited 1 0/8. Not complete, at 1 0/8 of 3 5/8.
+
+    ADDED SCENES (not in the breakdown, so no credit)
+    None
+
+    PICKUPS (completed on an earlier day, so no credit)
+    None
+
+    """
+  stderr = remarks_warning
+  with_shoot(files, () => {
+    expect run_command("film --preview") == CommandResult { stdout, stderr }
   })
 }
 
