@@ -1,3 +1,4 @@
+import csv
 import ./shoot { BadNotes, Day }
 
 const tuesday = time.Date.of(2027, 1, 5) else panic("that's a date")
@@ -327,7 +328,9 @@ fn Filler.text(self, separator: Separator) -> Text {
   @typed.replace(",", separator.text).replace("^", if separator == :comma { ";" } else { "," })
 }
 
-fn eighths_in(text: Str, sheet: Sheet) -> List<Text> {
+type Kind = breakdown | revision | notes
+
+fn eighths_in(text: Str, sheet: Kind) -> List<Text> {
   match sheet {
     :breakdown => read_breakdown(text).scenes.map((number, scene) => "{number}={scene.length}")
     :revision => revision_of(text).changes.map((number, row) => "{number}={row.length else -1}")
@@ -341,7 +344,7 @@ test "a sheet is refused at its first row with a ditto mark, and otherwise every
   has_crlf: Bool,
   has_last_ending: Bool,
 ) {
-  sheet = each(Sheet.all)
+  sheet = each(Kind.all)
   is_honest = each(false, true)
   ending = if has_crlf { "\r\n" } else { "\n" }
   var headings: List<Str> = ["set", "scene", "time", "eighths", "takes", "sound"]
