@@ -6,11 +6,12 @@ import time
 import ./credit
 import ./input { Mistake }
 import ./production { Production }
-import ./report { Gap, Report }
+import ./report { Report }
 import ./sheets
 import ./shoot { BadNotes, Event, Notes, Revision, Script }
+import ./warnings
 
-const longest_usual_gap_days = 180
+pub data Reading { report: Report, warnings: List<Text> }
 
 pub data BadFile { message: Text }
 
@@ -35,28 +36,28 @@ spec fn has_file(names: [Text], date: time.Date) -> Bool { names.has("{date}.csv
 spec fn has_placeholder(names: [Text], date: time.Date) -> Bool { names.has(".{date}.csv.icloud") }
 
 // Reports on the day `wanted`, or else on the latest day with notes. Later files aren't read.
-pub fn read_report(shoot: Path, title: Str, wanted: time.Date?) -> Report {
+pub fn read_report(shoot: Path, title: Str, wanted: time.Date?) -> Reading {
   // The report has the notes of every day up to its date, and the revisions up to that date.
   claim if succeeds {
     last days_up_to(shoot, wanted) returned dates
-      and dates.last() == result.date
-      and result.day_number == dates.size
-      and last revisions_up_to(shoot, result.date) returned revised
+      and dates.last() == result.report.date
+      and result.report.day_number == dates.size
+      and last revisions_up_to(shoot, result.report.date) returned revised
       and last read_history(shoot, earlier, revised) returned history
       and earlier == dates[..dates.size - 1]
-      and last read_day(shoot, result.date) returned notes
+      and last read_day(shoot, result.report.date) returned notes
       and last Notes.by_scene(gathered, todays_script) returned today
       and identical(gathered, notes)
-      and identical(todays_script, result.ledger.script)
-      and identical(result.today, today)
+      and identical(todays_script, result.report.ledger.script)
+      and identical(result.report.today, today)
       and last read_script(shoot) returned script
       and last credit.replay(breakdown, replayed) returned ledger
       and identical(breakdown, script)
       and identical(replayed, history)
-      and identical(result.ledger, ledger)
+      and identical(result.report.ledger, ledger)
   }
 
-  claim if succeeds and wanted is some(date) { result.date == date }
+  claim if succeeds and wanted is some(date) { result.report.date == date }
 
   script = read_script(shoot)
   dates = days_up_to(shoot, wanted)
@@ -74,27 +75,8 @@ pub fn read_report(shoot: Path, title: Str, wanted: time.Date?) -> Report {
 
   notes = read_day(shoot, date)
   today = notes.by_scene(ledger.script) catch bad { fail mistake_in_notes(shoot, bad) }
-  Report {
-    title,
-    date,
-    day_number: dates.size,
-    ledger,
-    today,
-    gaps: long_gaps(dates + revisions),
-    may_hide_remarks: notes.may_hide_remarks,
-  }
-}
-
-// Returns them earliest first.
-fn long_gaps(take dates: List<time.Date>) -> List<Gap> {
-  dates.sort()
-  var gaps = List<Gap>()
-  for at in 1..dates.size {
-    (from, to) = (dates[at - 1], dates[at])
-    if to.day_number() - from.day_number() > longest_usual_gap_days { gaps.push(Gap { from, to }) }
-  }
-
-  gaps
+  report = Report { title, date, day_number: dates.size, ledger, today }
+  Reading { warnings: warnings.about(report, notes, dates + revisions), report }
 }
 
 // Returns the days with notes, of which the last is the one to report on.

@@ -4,10 +4,11 @@ import io
 import system
 import time
 import ./email { Draft }
-import ./folder
+import ./folder { Reading }
 import ./production { Production }
 import ./report { Report }
 import ./review
+import ./warnings
 
 // Writes a film shoot's daily progress report, as an email to its producers.
 data Options {
@@ -30,12 +31,12 @@ claim never uses files except [files.read, write_output, review.in_editor]
 claim never uses Stdout except [write_output, cli.read, cli.report]
 claim never uses write_output except [run]
 
-fn read_shoot(options: Options) -> (Production, Report) {
+fn read_shoot(options: Options) -> (Production, Reading) {
   shoot = options.shoot.path()
   production = folder.read_production(shoot)
-  report = folder.read_report(shoot, production.title, options.date)
+  reading = folder.read_report(shoot, production.title, options.date)
   if options.out is some(out) { check_out(out, options) }
-  (production, report)
+  (production, reading)
 }
 
 fn check_out(out: cli.File, options: Options) {
@@ -46,43 +47,6 @@ fn check_out(out: cli.File, options: Options) {
   if folder.is_input(options.shoot.path(), out.path()) {
     fail folder.BadFile { message: "{out.text()}: --out can't be among the files that are read" }
   }
-}
-
-// Last year's date puts a file before the whole shoot, and looks just like a long break.
-fn warn_of_gaps(report: Report) {
-  for gap in report.gaps {
-    io.print_error("dpr: nothing is dated between {gap.from} and {gap.to}, so check the year")
-  }
-}
-
-// A mistyped scene number looks just like an added scene, and would lose its credit.
-fn warn_of_added_scenes(report: Report) {
-  for number in report.scenes_in(:added) {
-    io.print_error("dpr: scene {number} isn't in the breakdown, so it's listed as an added scene")
-  }
-}
-
-// Whoever wrote "yes" on a scene's last part may have meant that the whole scene is complete.
-fn warn_of_parts_done(report: Report) {
-  for number in report.today.done_only_in_part() {
-    io.print_error("dpr: scene {number}: \"yes\" on a part completes only that part")
-  }
-}
-
-fn warn_of_hidden_remarks(report: Report) {
-  if report.may_hide_remarks {
-    io.print_error(
-      `dpr: only a column headed "remarks" goes into the report, and this day's notes have none`
-    )
-  }
-}
-
-// An editor that returns at once looks just like an approval, and what's typed in it would be lost.
-fn warn_of_unchanged_draft() {
-  io.print_error(
-    "dpr: the draft is unchanged. An editor with its own window has to be told to wait, "
-      + "as with EDITOR='code --wait'"
-  )
 }
 
 fn explain(abandoned: review.Abandoned) -> Text {
@@ -110,7 +74,7 @@ fn write_output(out: Path?, text: Str) {
 }
 
 spec fn is_as_read(report: Report) -> Bool {
-  last folder.read_report returned read and identical(report, read)
+  last folder.read_report returned read and identical(report, read.report)
 }
 
 spec fn is_generated(draft: Draft) -> Bool {
@@ -138,7 +102,7 @@ fn run(options: Options) {
   claim before write_output(_, _) { not options.review or review.in_editor returned _ }
 
   // The user is warned just when the review changed nothing.
-  claim (warn_of_unchanged_draft called)
+  claim (warnings.warn_of_unchanged_draft called)
     == (options.review and last review.in_editor returned reviewed and reviewed.is_unchanged)
 
   // The report goes to the editor, and what comes back goes into the email.
@@ -172,19 +136,16 @@ fn run(options: Options) {
     if out is some(path) { folder.is_input(options.shoot.path(), path) returned false }
   }
 
-  (production, report) = read_shoot(options) catch e {
+  (production, reading) = read_shoot(options) catch e {
     fail Failure.bad_input(match e {
       folder.BadFile(bad) => bad.message
       io.Error(unread) => unread.unquoted()
     })
   }
 
-  warn_of_gaps(report)
-  warn_of_added_scenes(report)
-  warn_of_parts_done(report)
-  warn_of_hidden_remarks(report)
+  for warning in reading.warnings { warnings.warn(warning) }
 
-  var draft = Draft { subject: report.subject(), body: report.body() }
+  var draft = Draft { subject: reading.report.subject(), body: reading.report.body() }
   if options.review {
     reviewed = review.in_editor(draft) catch e {
       if e is review.Abandoned(:not_utf8(text) | :has_recipients(text)) { print_lost_draft(text) }
@@ -194,7 +155,7 @@ fn run(options: Options) {
       })
     }
 
-    if reviewed.is_unchanged { warn_of_unchanged_draft() }
+    if reviewed.is_unchanged { warnings.warn_of_unchanged_draft() }
     draft = reviewed.draft
   }
 

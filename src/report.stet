@@ -6,19 +6,7 @@ import ./pages { Eighths }
 import ./shoot { Day, Note, SceneNumber }
 
 // `ledger` is as it stood on the morning of `date`, and `today` has that day's notes.
-pub data Report {
-  title: Text,
-  date: time.Date,
-  day_number: Size,
-  ledger: Ledger,
-  today: Day,
-  // These get warnings, and aren't in the report's text.
-  gaps: List<Gap> = [],
-  may_hide_remarks: Bool = false,
-}
-
-// A long time with no notes and no revisions.
-pub data Gap { from: time.Date, to: time.Date }
+pub data Report { title: Text, date: time.Date, day_number: Size, ledger: Ledger, today: Day }
 
 pub table Section | heading: Str {
   scenes          | "TODAY'S SCENES"

@@ -70,16 +70,17 @@ pub fn read_notes(text: Str, date: time.Date) -> Notes {
   prove has_no_dittos(text)
   check_headings(sheet.headings, required: ["scene", "complete"])
 
-  var notes = Notes.new(date)
-  for row in sheet.read_rows() {
+  has_remarks = sheet.headings.has("remarks")
+  typed = sheet.read_rows()
+  may_hide_remarks = not has_remarks
+    and typed.any(row => row.has_text_outside(["scene", "pages", "eighths", "complete"]))
+
+  var notes = Notes.new(date, may_hide_remarks)
+  for row in typed {
     name = scene_number(row)
     var note = Note { shot: page_count(row), is_complete: is_complete(row) }
     if not row.cell("remarks").is_empty() { note.remarks.push(row.cell("remarks")) }
     notes.add(NoteRow { line: row.line, name, note })
-    if not row.has_column("remarks")
-        and row.has_text_outside(["scene", "pages", "eighths", "complete"]) {
-      notes.may_hide_remarks = true
-    }
   }
 
   notes

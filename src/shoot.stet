@@ -26,7 +26,7 @@ pub type Notes {
   pub readonly date: time.Date,
   pub readonly rows: List<NoteRow>,
   // There's no remarks column, but there's text in a column that isn't read.
-  pub may_hide_remarks: Bool = false,
+  pub readonly may_hide_remarks: Bool,
 }
   claim every row in @rows { not names_a_total(row.name) }
 
@@ -139,7 +139,9 @@ pub fn Revision.add(edit self, number: Str, take change: Change) {
   @changes[number] = change
 }
 
-pub fn Notes.new(date: time.Date) -> Notes { Notes { date, rows: [] } }
+pub fn Notes.new(date: time.Date, may_hide_remarks: Bool = false) -> Notes {
+  Notes { date, rows: [], may_hide_remarks }
+}
 
 pub fn Notes.add(edit self, take row: NoteRow) {
   proved require not names_a_total(row.name)

@@ -2,8 +2,30 @@
 import time
 import server/scenarios { CommandResult, run_command, write_file }
 import ../main {
-  added_warning, gap_warning, one_long_scene, part_warning, remarks_warning, short_script,
+  added_warning, gap_warning, one_long_scene, part_warning, refusal, remarks_warning, short_script,
   three_scenes, two_days, unchanged_warning, with_shoot, write_revision,
+}
+
+test "every kind of warning comes in its turn, whatever the order of the rows" with scenarios {
+  files = [
+    ("breakdown.csv", short_script),
+    ("revisions/2026-01-05.csv", "scene,pages\n"),
+    ("notes/2027-01-04.csv", "scene,pages,complete,notes\n4pt,1,y,Rain\n9,1,n\n3pt,1,y\n8,1,n\n"),
+  ]
+  stderr = gap_warning("2026-01-05", "2027-01-04")
+    + added_warning("9")
+    + added_warning("8")
+    + part_warning("4")
+    + part_warning("3")
+    + remarks_warning
+    + unchanged_warning
+  with_shoot(files, () => {
+    expect run_command("film --edit --out day.eml") == CommandResult { stderr }
+
+    // A run that's refused gives none of them.
+    expect run_command("film --out film/breakdown.csv")
+      == refusal("film/breakdown.csv: --out can't be among the files that are read")
+  })
 }
 
 test "a revision with last year's date is warned of, before anything else is" with scenarios {
