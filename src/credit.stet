@@ -75,7 +75,7 @@ spec fn scene_named(name: Str, breakdown: Script, history: [Event]) -> Str {
 
 // What was shot of a scene and its parts, in the event that comes after `earlier`.
 spec fn shot_in(event: Event, number: Str, breakdown: Script, earlier: [Event]) -> Int {
-  :day(notes) = event else return 0
+  :notes(notes) = event else return 0
   notes.rows.sum(row => {
     if scene_named(row.name, breakdown, earlier) == number { row.note.shot } else { 0 }
   })
@@ -91,7 +91,7 @@ spec fn was_completed(number: Str, breakdown: Script, history: [Event]) -> Bool 
   last = history.last() else return false
   earlier = history[..history.size - 1]
   was_completed(number, breakdown, earlier)
-    or (last is :day(notes)
+    or (last is :notes(notes)
       and shoot.says_yes(number, notes.rows)
       and scene_named(number, breakdown, earlier) == number)
 }
@@ -136,12 +136,12 @@ pub fn replay(take breakdown: Script, history: [Event]) -> Ledger {
   claim if succeeds { listed(result.revised) == newly_revised(history) }
 
   // A shoot with no revisions has none to report, and is refused only for too many pages in a day.
-  claim if every event in history { event is :day(_) } {
+  claim if every event in history { event is :notes(_) } {
     if succeeds {
       result.revised.rows.is_empty() and identical(result.script, old breakdown)
     } else {
       any event in history {
-        event is :day(notes) and any number: Text {
+        event is :notes(notes) and any number: Text {
           shoot.shot_of(number, notes.rows, old breakdown) > Int.max_value()
         }
       }
@@ -154,7 +154,7 @@ pub fn replay(take breakdown: Script, history: [Event]) -> Ledger {
 
     match event {
       :revision(revision) => ledger.revise(revision)
-      :day(notes) => ledger.close_day(notes.by_scene(ledger.script))
+      :notes(notes) => ledger.close_day(notes.by_scene(ledger.script))
     }
   }
 
@@ -201,7 +201,9 @@ pub proof fn completed_scenes_earn_no_more(
 // However many of its parts are done, a scene stays open until its own number says "yes".
 pub proof fn parts_never_complete_a_scene(number: Str, breakdown: Script, history: [Event]) {
   require was_completed(number, breakdown, history)
-  claim any event in history { event is :day(notes) and shoot.says_yes(number, notes.rows) }
+  claim any event in history {
+    event is :notes(notes) and shoot.says_yes(number, notes.rows)
+  }
 }
 
 // No run of revisions gives credit, whatever was shot or taken back before it.

@@ -16,7 +16,7 @@ fn day_of(rows: [(Str, Eighths, Bool)]) -> Notes {
 fn credited(number: Str, length: Eighths, days: [Notes]) -> Eighths {
   var script = Script.new()
   script.add(number, Scene { length })
-  replay(script, days.map(day => Event.day(day))).credit(number)
+  replay(script, days.map(day => Event.notes(day))).credit(number)
 }
 
 test "credit builds up over the days, as far as the scene's length" {
@@ -45,7 +45,7 @@ test "the totals leave out pickups, added scenes and pages beyond a scene's leng
 
   first = day_of([("1", 16, true), ("2", 3, false)])
   second = day_of([("1", 3, true), ("2", 3, true), ("2A", 5, true)])
-  expect replay(script, [:day(first)]).totals(second.by_scene(script)) == Totals {
+  expect replay(script, [:notes(first)]).totals(second.by_scene(script)) == Totals {
     before_today: 19,
     taken_back: 0,
     today: 1,
@@ -62,7 +62,7 @@ fn revised(rows: [(Str, Eighths?)]) -> Event {
   :revision(revision)
 }
 
-fn worked(notes: [(Str, Eighths, Bool)]) -> Event { :day(day_of(notes)) }
+fn worked(notes: [(Str, Eighths, Bool)]) -> Event { :notes(day_of(notes)) }
 
 fn ledger_after(history: [Event]) -> Ledger {
   var script = Script.new()

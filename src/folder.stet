@@ -8,17 +8,30 @@ import ./input { Mistake }
 import ./production { Production }
 import ./report { Report }
 import ./sheets
-import ./shoot { BadNotes, Event, Notes, Revision, Script }
+import ./shoot { BadNotes, Event, Notes, Script }
 import ./warnings
 
 pub data Reading { report: Report, warnings: List<Text> }
 
 pub data BadFile { message: Text }
 
-// A day's notes, or else a revision. They sort by date, with a date's revision before its notes.
-data DatedFile { date: time.Date, is_notes: Bool }
+// The two kinds of dated file. A revision applies from the start of its date, so its turn is first.
+table Kind | turn: Int | each_one: Str      | this_one: Str {
+  revision | 1         | "each revision"    | "the revision"
+  notes    | 2         | "each day's notes" | "the notes"
+}
 
-DatedFile is Ordered
+data DatedFile { date: time.Date, kind: Kind }
+
+// The names are written out, since a Path refuses a link that leaves the shoot if its name is data.
+fn Kind.folder(self, shoot: Path) -> Path {
+  match self {
+    :revision => "{shoot}/revisions"
+    :notes => "{shoot}/notes"
+  }
+}
+
+fn DatedFile.path(self, shoot: Path) -> Path { "{@kind.folder(shoot)}/{@date}.csv" }
 
 pub fn read_production(shoot: Path) -> Production {
   read_file("{shoot}/production.txt", text => production.read(text))
@@ -45,7 +58,8 @@ pub fn read_report(shoot: Path, title: Str, wanted: time.Date?) -> Reading {
       and last revisions_up_to(shoot, result.report.date) returned revised
       and last read_history(shoot, earlier, revised) returned history
       and earlier == dates[..dates.size - 1]
-      and last read_day(shoot, result.report.date) returned notes
+      and last read_event(shoot, todays_file) returned :notes(notes)
+      and todays_file == DatedFile { date: result.report.date, kind: :notes }
       and last Notes.by_scene(gathered, todays_script) returned today
       and identical(gathered, notes)
       and identical(todays_script, result.report.ledger.script)
@@ -67,87 +81,83 @@ pub fn read_report(shoot: Path, title: Str, wanted: time.Date?) -> Reading {
   history = read_history(shoot, dates[..dates.size - 1], revisions)
   ledger = credit.replay(script, history) catch e {
     fail match e {
-      credit.BadRevision(bad) =>
-        mistake_in(dated_file(revisions_folder(shoot), bad.date), bad.mistake)
-      BadNotes(bad) => mistake_in_notes(shoot, bad)
+      credit.BadRevision(bad) => mistake_in_dated(shoot, :revision, bad.date, bad.mistake)
+      BadNotes(bad) => mistake_in_dated(shoot, :notes, bad.date, bad.mistake)
     }
   }
 
-  notes = read_day(shoot, date)
-  today = notes.by_scene(ledger.script) catch bad { fail mistake_in_notes(shoot, bad) }
+  :notes(notes) = read_event(shoot, DatedFile { date, kind: :notes })
+    else panic("a file in notes/ is read as notes")
+  today = notes.by_scene(ledger.script) catch bad {
+    fail mistake_in_dated(shoot, :notes, bad.date, bad.mistake)
+  }
+
   report = Report { title, date, day_number: dates.size, ledger, today }
   Reading { warnings: warnings.about(report, notes, dates + revisions), report }
 }
 
 // Returns the days with notes, of which the last is the one to report on.
 fn days_up_to(shoot: Path, wanted: time.Date?) -> List<time.Date> {
-  // It has every day up to that one, once each and in order, and no others.
   claim if succeeds {
-    last io.list_names(listed) returned names
-      and listed == notes_folder(shoot)
-      and is_ascending(result)
+    last dates_up_to(shoot, :notes, wanted) returned dates
+      and result == dates
       and result.last() is some(today)
-      and every date: time.Date {
-        result.has(date) == (has_file(names, date) and date <= today)
-      }
+      and today == (wanted else today)
   }
 
-  // It leaves out no day that iCloud has a placeholder for, unless an earlier day was asked for.
-  claim if succeeds {
-    last io.list_names returned names and every date: time.Date {
-      not has_placeholder(names, date) or result.has(date) or (wanted else date) < date
-    }
-  }
-
-  claim if succeeds and wanted is some(date) { result.last() == date }
-  claim if succeeds and wanted is none {
-    last io.list_names returned names
-      and every date: time.Date { not has_file(names, date) or result.has(date) }
-  }
-
-  notes = notes_folder(shoot)
-  names = io.list_names(notes)
-  dates = dates_in(notes, names, "each day's notes")
-  if first_day_in_icloud(names, dates) is some(absent) and absent <= (wanted else absent) {
-    fail bad_file(notes, "download the notes for {absent}, which iCloud has taken off this disk")
-  }
-
-  date = wanted else dates.last() else fail bad_file(notes, "there are no notes yet")
-  today = dates.find(date) else fail bad_file(notes, "there are no notes for {date}")
-  copy dates[..today + 1]
+  dates = dates_up_to(shoot, :notes, wanted)
+  notes = Kind.notes.folder(shoot)
+  today = wanted else dates.last() else fail bad_file(notes, "there are no notes yet")
+  if dates.last() != today { fail bad_file(notes, "there are no notes for {today}") }
+  dates
 }
 
 fn revisions_up_to(shoot: Path, today: time.Date) -> List<time.Date> {
-  // It has every revision up to today, even one that iCloud has a placeholder for, and no others.
   claim if succeeds {
     last io.exists(folder) returned exists
-      and folder == revisions_folder(shoot)
+      and folder == Kind.revision.folder(shoot)
       and if exists {
-        last io.list_names(listed) returned names
-          and listed == folder
-          and is_ascending(result)
-          and every date: time.Date {
-            result.has(date) == (has_file(names, date) and date <= today)
-              and (not has_placeholder(names, date) or result.has(date) or today < date)
-          }
+        last dates_up_to(shoot, :revision, today) returned dates and result == dates
       } else {
         result.is_empty()
       }
   }
 
-  revisions = revisions_folder(shoot)
-  if not io.exists(revisions) { return [] }
+  if io.exists(Kind.revision.folder(shoot)) { dates_up_to(shoot, :revision, today) } else { [] }
+}
 
-  names = io.list_names(revisions)
-  dates = dates_in(revisions, names, "each revision")
-  if first_day_in_icloud(names, dates) is some(absent) and absent <= today {
+// Without a limit, any date will do.
+fn is_up_to(date: time.Date, limit: time.Date?) -> Bool { date <= (limit else date) }
+
+fn dates_up_to(shoot: Path, kind: Kind, limit: time.Date?) -> List<time.Date> {
+  // It has the date of every file up to the limit, once each and in order, and no others.
+  claim if succeeds {
+    last io.list_names(listed) returned names
+      and listed == kind.folder(shoot)
+      and is_ascending(result)
+      and every date: time.Date {
+        result.has(date) == (has_file(names, date) and date <= (limit else date))
+      }
+  }
+
+  // It leaves out no date up to the limit that iCloud has a placeholder for.
+  claim if succeeds {
+    last io.list_names returned names and every date: time.Date {
+      not has_placeholder(names, date) or result.has(date) or (limit else date) < date
+    }
+  }
+
+  folder = kind.folder(shoot)
+  names = io.list_names(folder)
+  dates = dates_in(folder, names, kind)
+  if first_date_in_icloud(names, dates) is some(absent) and is_up_to(absent, limit) {
     fail bad_file(
-      revisions,
-      "download the revision for {absent}, which iCloud has taken off this disk",
+      folder,
+      "download {kind.this_one} for {absent}, which iCloud has taken off this disk",
     )
   }
 
-  dates.filter(date => date <= today)
+  dates.filter(date => is_up_to(date, limit))
 }
 
 fn read_script(shoot: Path) -> Script {
@@ -173,20 +183,23 @@ fn read_history(shoot: Path, days: [time.Date], revisions: [time.Date]) -> List<
 fn in_order(days: [time.Date], revisions: [time.Date]) -> List<DatedFile> {
   // It has each of those files once, and no others.
   claim every file: DatedFile {
-    result.count_of(file) == (if file.is_notes { days } else { revisions }).count_of(file.date)
+    result.count_of(file)
+      == (if file.kind == :notes { days } else { revisions }).count_of(file.date)
   }
 
   // A revision comes after the notes of earlier dates, and before those of its own.
   claim every i in 0..result.size {
     every j in 0..i {
       result[j].date <= result[i].date
-        and (result[j].date < result[i].date or result[i].is_notes or not result[j].is_notes)
+        and (result[j].date < result[i].date
+          or result[i].kind == :notes
+          or result[j].kind == :revision)
     }
   }
 
-  var files = days.map(date => DatedFile { date, is_notes: true })
-  files += revisions.map(date => DatedFile { date, is_notes: false })
-  files.sort()
+  var files = days.map(date => DatedFile { date, kind: :notes })
+  files += revisions.map(date => DatedFile { date, kind: :revision })
+  files.sort_by(file => (file.date, file.kind.turn))
   files
 }
 
@@ -197,51 +210,23 @@ spec fn was_read(shoot: Path, file: DatedFile, event: Event) -> Bool {
 }
 
 fn read_event(shoot: Path, file: DatedFile) -> Event {
+  // It's what the reader for its kind of sheet makes of the whole of that file.
   claim if succeeds {
-    match result {
-      :day(day) =>
-        file.is_notes and last read_day(shoot, file.date) returned read and identical(day, read)
-      :revision(revision) => not file.is_notes
-        and last read_revision(shoot, file.date) returned read
+    last io.read_text(path, _) returned text and path == file.path(shoot) and match result {
+      :revision(revision) => file.kind == :revision
+        and last sheets.read_revision(text, file.date) returned read
         and identical(revision, read)
+      :notes(notes) => file.kind == :notes
+        and last sheets.read_notes(text, file.date) returned read
+        and identical(notes, read)
     }
   }
 
-  if file.is_notes {
-    :day(read_day(shoot, file.date))
-  } else {
-    :revision(read_revision(shoot, file.date))
-  }
+  read_file(file.path(shoot), text => match file.kind {
+    :revision => Event.revision(sheets.read_revision(text, file.date))
+    :notes => Event.notes(sheets.read_notes(text, file.date))
+  })
 }
-
-fn read_day(shoot: Path, date: time.Date) -> Notes {
-  // It's what the sheet reader makes of the whole of that date's file.
-  claim if succeeds {
-    last io.read_text(path, _) returned text
-      and path == dated_file(notes_folder(shoot), date)
-      and last sheets.read_notes(text, date) returned day
-      and identical(result, day)
-  }
-
-  read_file(dated_file(notes_folder(shoot), date), text => sheets.read_notes(text, date))
-}
-
-fn read_revision(shoot: Path, date: time.Date) -> Revision {
-  claim if succeeds {
-    last io.read_text(path, _) returned text
-      and path == dated_file(revisions_folder(shoot), date)
-      and last sheets.read_revision(text, date) returned revision
-      and identical(result, revision)
-  }
-
-  read_file(dated_file(revisions_folder(shoot), date), text => sheets.read_revision(text, date))
-}
-
-fn notes_folder(shoot: Path) -> Path { "{shoot}/notes" }
-
-fn revisions_folder(shoot: Path) -> Path { "{shoot}/revisions" }
-
-fn dated_file(folder: Path, date: time.Date) -> Path { "{folder}/{date}.csv" }
 
 // Says whether saving to this path would overwrite one of the shoot's files, or add to its folders.
 pub fn is_input(shoot: Path, path: Path) -> Bool {
@@ -250,12 +235,12 @@ pub fn is_input(shoot: Path, path: Path) -> Bool {
   // A save follows a link, even to a file that isn't there yet.
   io.is_same_file(path, "{shoot}/production.txt")
     or io.is_same_file(path, "{shoot}/breakdown.csv")
-    or io.is_within(file_details.resolve_link(path), notes_folder(shoot))
-    or io.is_within(file_details.resolve_link(path), revisions_folder(shoot))
+    or io.is_within(file_details.resolve_link(path), Kind.notes.folder(shoot))
+    or io.is_within(file_details.resolve_link(path), Kind.revision.folder(shoot))
 }
 
 // A misnamed file is refused, since passing over it would leave its pages out of the totals.
-fn dates_in(folder: Path, names: [Text], contents: Str) -> List<time.Date> {
+fn dates_in(folder: Path, names: [Text], kind: Kind) -> List<time.Date> {
   claim succeeds == every name in names { is_clutter(name) or date_in_name(name) is not none }
   claim if succeeds {
     is_ascending(result) and every date: time.Date { result.has(date) == has_file(names, date) }
@@ -264,8 +249,10 @@ fn dates_in(folder: Path, names: [Text], contents: Str) -> List<time.Date> {
   var dates = List<time.Date>()
   for name in names {
     if is_clutter(name) { continue }
-    date = date_in_name(name)
-      else fail bad_file("{folder}/{name}", "name {contents} by its date, as in 2027-01-04.csv")
+    date = date_in_name(name) else fail bad_file(
+      "{folder}/{name}",
+      "name {kind.each_one} by its date, as in 2027-01-04.csv",
+    )
     dates.push(date)
   }
 
@@ -282,8 +269,8 @@ fn date_in_name(name: Str) -> time.Date? {
   time.Date.parse(try name.strip_suffix(".csv"))
 }
 
-// Returns the earliest day that has iCloud's placeholder and isn't among the dates on the disk.
-fn first_day_in_icloud(names: [Text], dates: [time.Date]) -> time.Date? {
+// Returns the earliest date that has iCloud's placeholder and isn't among the dates on the disk.
+fn first_date_in_icloud(names: [Text], dates: [time.Date]) -> time.Date? {
   claim if result is some(first) { has_placeholder(names, first) and not dates.has(first) }
   claim every date: time.Date {
     if has_placeholder(names, date) and not dates.has(date) {
@@ -316,8 +303,8 @@ fn read_file<T: Owned>(path: Path, parse: fn(Str) -> T fails Mistake) -> T {
   parse(text) catch mistake { fail mistake_in(path, mistake) }
 }
 
-fn mistake_in_notes(shoot: Path, bad: BadNotes) -> BadFile {
-  mistake_in(dated_file(notes_folder(shoot), bad.date), bad.mistake)
+fn mistake_in_dated(shoot: Path, kind: Kind, date: time.Date, mistake: Mistake) -> BadFile {
+  mistake_in(DatedFile { date, kind }.path(shoot), mistake)
 }
 
 fn mistake_in(path: Path, mistake: Mistake) -> BadFile {

@@ -16,7 +16,7 @@ fn report_from(script: Str, history: [Event], today: Str) -> Report {
   Report {
     title: "The Long Way Home",
     date: tuesday,
-    day_number: history.count(event => event is :day(_)) + 1,
+    day_number: history.count(event => event is :notes(_)) + 1,
     today: sheets.read_notes(today, tuesday).by_scene(ledger.script),
     ledger,
   }
@@ -25,7 +25,7 @@ fn report_from(script: Str, history: [Event], today: Str) -> Report {
 // Each of `days` is the rows of one day's notes.
 fn report_of(days: [Str]) -> Report {
   notes = days.map(rows => "scene,pages,complete,remarks\n{rows}")
-  history = notes[..days.size - 1].map(sheet => Event.day(sheets.read_notes(sheet, tuesday)))
+  history = notes[..days.size - 1].map(sheet => Event.notes(sheets.read_notes(sheet, tuesday)))
   report_from(breakdown, history, notes[days.size - 1])
 }
 
@@ -239,7 +239,7 @@ fn expect_model(breakdown_lengths: [Count; 3], days: [WorkDay]) {
       }
     }
 
-    history.push(:day(sheets.read_notes(sheet_of(day.notes), date)))
+    history.push(:notes(sheets.read_notes(sheet_of(day.notes), date)))
   }
 
   today = days[days.size - 1].notes

@@ -48,7 +48,7 @@ pub type Revision { pub readonly date: time.Date, pub readonly changes: Map<Scen
   claim every number, _ in @changes { not names_a_total(number) }
 
 // A shoot's history is a list of these, in order of date. A date's revision comes before its notes.
-pub type Event = revision(Revision) | day(Notes)
+pub type Event = revision(Revision) | notes(Notes)
 
 pub table Problem | message: Str {
   repeated_scene  | "this scene is already in the breakdown"

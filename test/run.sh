@@ -121,6 +121,15 @@ expect_exit 2 "$PROGRAM" film
 expect_text err film/revisions
 rm film/revisions
 
+# Either folder may be a link to somewhere outside the shoot.
+mv film/notes shared_notes
+mkdir shared_revisions
+printf 'scene,eighths\n2,12\n' > shared_revisions/2027-01-04.csv
+ln -s ../shared_notes film/notes
+ln -s ../shared_revisions film/revisions
+expect_exit 0 "$PROGRAM" film
+expect_text out 'Remaining: 1 4/8'
+
 # A pipe is no input. This is how a shell passes --out >(sendmail -t -i).
 "$PROGRAM" film --out /dev/fd/3 3>&1 > /dev/null | cat > piped
 expect_text piped 'Shot so far: 2 3/8'
