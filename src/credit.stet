@@ -3,7 +3,7 @@
 import time
 import ./input { Mistake }
 import ./pages { Eighths }
-import ./shoot { Change, Day, Event, Note, Problem, Revision, Scene, SceneNumber, Script }
+import ./shoot { RevisionRow, Day, Event, Note, Problem, Revision, Scene, SceneNumber, Script }
 
 // Where the shoot stands on the morning of a day, before anything is shot.
 pub type Ledger {
@@ -11,26 +11,26 @@ pub type Ledger {
   credits: Map<SceneNumber, Eighths> = Map(),
   completed: Set<SceneNumber> = Set(),
   pub readonly before_today: Eighths = 0,
-  pub readonly revised: Revised,
+  pub readonly changes: ChangeLog,
 }
   claim every number, credit in @credits { credit <= @script.length_of(number) }
-  claim @before_today - @revised.taken_back == @credits.values().sum()
-  claim @revised.was + @revised.plus - @revised.less == @script.length
-  claim @revised.taken_back == @revised.rows.sum(row => row.taken_back)
-  claim @revised.plus == @revised.rows.sum(row => max(row.growth(), 0))
-  claim @revised.less == @revised.rows.sum(row => max(-row.growth(), 0))
+  claim @before_today - @changes.taken_back == @credits.values().sum()
+  claim @changes.was + @changes.plus - @changes.less == @script.length
+  claim @changes.taken_back == @changes.entries.sum(change => change.taken_back)
+  claim @changes.plus == @changes.entries.sum(change => max(change.growth(), 0))
+  claim @changes.less == @changes.entries.sum(change => max(-change.growth(), 0))
 
 // What the revisions since the previous day did. `was` is the script's length on that day.
-pub data Revised {
+pub data ChangeLog {
   was: Eighths,
   plus: Eighths = 0,
   less: Eighths = 0,
   taken_back: Eighths = 0,
-  rows: List<RevisedScene> = [],
+  entries: List<SceneChange> = [],
 }
 
 // What one row of a revision did. A length is none while the script doesn't have the scene.
-pub data RevisedScene {
+pub data SceneChange {
   date: time.Date,
   number: SceneNumber,
   description: Text,
@@ -52,15 +52,13 @@ pub data Totals {
 }
 
 spec fn revises(event: Event, number: Str) -> Bool {
-  event is :revision(revision) and revision.changes.has(number)
+  event is :revision(revision) and revision.rows.has(number)
 }
 
 // A scene's length after this history, or none if the script doesn't have it then.
 spec fn length_after(number: Str, breakdown: Script, history: [Event]) -> Eighths? {
   last = history.last() else return breakdown.scenes.get(number)?.length
-  if last is :revision(revision) and revision.changes.get(number) is some(change) {
-    return change.length
-  }
+  if last is :revision(revision) and revision.rows.get(number) is some(row) { return row.length }
 
   length_after(number, breakdown, history[..history.size - 1])
 }
@@ -119,7 +117,7 @@ spec fn credit_after(number: Str, breakdown: Script, history: [Event]) -> Int {
 // The scene of each row in the revisions since the latest day.
 spec fn newly_revised(history: [Event]) -> [SceneNumber] {
   some(:revision(revision)) = history.last() else return []
-  newly_revised(history[..history.size - 1]) + revision.changes.keys()
+  newly_revised(history[..history.size - 1]) + revision.rows.keys()
 }
 
 spec fn Ledger.follows(self, breakdown: Script, history: [Event]) -> Bool {
@@ -133,12 +131,12 @@ spec fn Ledger.follows(self, breakdown: Script, history: [Event]) -> Bool {
 // Returns the ledger on the morning after this history.
 pub fn replay(take breakdown: Script, history: [Event]) -> Ledger {
   claim if succeeds { result.follows(old breakdown, history) }
-  claim if succeeds { listed(result.revised) == newly_revised(history) }
+  claim if succeeds { listed(result.changes) == newly_revised(history) }
 
   // A shoot with no revisions has none to report, and is refused only for too many pages in a day.
   claim if every event in history { event is :notes(_) } {
     if succeeds {
-      result.revised.rows.is_empty() and identical(result.script, old breakdown)
+      result.changes.entries.is_empty() and identical(result.script, old breakdown)
     } else {
       any event in history {
         event is :notes(notes) and any number: Text {
@@ -148,7 +146,7 @@ pub fn replay(take breakdown: Script, history: [Event]) -> Ledger {
     }
   }
 
-  var ledger = Ledger { revised: Revised { was: breakdown.length }, script: breakdown }
+  var ledger = Ledger { changes: ChangeLog { was: breakdown.length }, script: breakdown }
   for at, event in history {
     invariant ledger.follows(old breakdown, history[..at])
 
@@ -231,60 +229,60 @@ pub fn Ledger.earns(self, number: Str, shot: Eighths) -> Eighths {
   min(shot, @script.length_of(number) - @credit(number))
 }
 
-// Says whether a scene is as this change leaves it, or as it was if there's no change.
-spec fn is_changed(before: Ledger, after: Ledger, number: Str, change: Change?) -> Bool {
-  if change is some(row) {
-    after.script.scenes.get(number)?.length == row.length
-      and after.credit(number) == min(before.credit(number), row.length else 0)
+// Says whether a scene is as this row leaves it, or as it was if there's no row.
+spec fn is_changed(before: Ledger, after: Ledger, number: Str, row: RevisionRow?) -> Bool {
+  if row is some(given) {
+    after.script.scenes.get(number)?.length == given.length
+      and after.credit(number) == min(before.credit(number), given.length else 0)
   } else {
     after.script.scenes.get(number) == before.script.scenes.get(number)
       and after.credit(number) == before.credit(number)
   }
 }
 
-spec fn listed(revised: Revised) -> [SceneNumber] { revised.rows.map(row => row.number) }
+spec fn listed(changes: ChangeLog) -> [SceneNumber] { changes.entries.map(change => change.number) }
 
 fn Ledger.revise(edit self, revision: Revision) {
   claim if succeeds {
     every number: Text {
-      is_changed(old self, self, number, revision.changes.get(number))
+      is_changed(old self, self, number, revision.rows.get(number))
     }
   }
 
-  // The report gets one row for each of the revision's, in the same order.
+  // The report gets one entry for each of the revision's rows, in the same order.
   claim if succeeds {
-    listed(@revised) == listed(old @revised) + revision.changes.keys()
+    listed(@changes) == listed(old @changes) + revision.rows.keys()
   }
 
   // It leaves alone what earlier days reported.
-  claim @before_today == old @before_today and @revised.was == old @revised.was
+  claim @before_today == old @before_today and @changes.was == old @changes.was
   claim identical(@completed, old @completed)
 
   // It never omits a scene that isn't there, or leaves an empty script.
   claim if succeeds {
-    not @script.scenes.is_empty() and every number, change in revision.changes {
-      change.length is not none or (old @script).scenes.has(number)
+    not @script.scenes.is_empty() and every number, row in revision.rows {
+      row.length is not none or (old @script).scenes.has(number)
     }
   }
 
   date = revision.date
-  for number, change in revision.changes {
-    invariant every other, row in revision.changes {
-      _rest.has(other) or row.length is not none or (old @script).scenes.has(other)
+  for number, row in revision.rows {
+    invariant every other, its_row in revision.rows {
+      _rest.has(other) or its_row.length is not none or (old @script).scenes.has(other)
     }
 
-    invariant listed(@revised) + _rest.keys() == listed(old @revised) + revision.changes.keys()
+    invariant listed(@changes) + _rest.keys() == listed(old @changes) + revision.rows.keys()
     invariant every other: Text {
       is_changed(
         old self,
         self,
         other,
-        if _rest.has(other) { none } else { revision.changes.get(other) },
+        if _rest.has(other) { none } else { revision.rows.get(other) },
       )
     }
 
-    @change_scene(date, number, change) catch problem {
-      fail BadRevision { date, mistake: Mistake { line: change.line, message: problem.message } }
+    @change_scene(date, number, row) catch problem {
+      fail BadRevision { date, mistake: Mistake { line: row.line, message: problem.message } }
     }
   }
 
@@ -297,57 +295,61 @@ fn Ledger.revise(edit self, revision: Revision) {
   }
 }
 
-fn Ledger.change_scene(edit self, date: time.Date, number: Str, change: Change) {
+fn Ledger.change_scene(edit self, date: time.Date, number: Str, row: RevisionRow) {
   proved require not shoot.names_a_total(number)
   claim never panics
   claim if succeeds {
-    is_changed(old self, self, number, change)
-      and (change.length is not none or (old @script).scenes.has(number))
+    is_changed(old self, self, number, row)
+      and (row.length is not none or (old @script).scenes.has(number))
       and every other: Text { other == number or is_changed(old self, self, other, none) }
   }
 
-  claim @before_today == old @before_today and @revised.was == old @revised.was
+  claim @before_today == old @before_today and @changes.was == old @changes.was
   claim identical(@completed, old @completed)
 
-  // It adds one row for the report, which says just what happened to the scene.
+  // It adds one entry for the report, which says just what happened to the scene.
   claim if succeeds {
-    @revised.rows.last() is some(row)
-      and @revised.rows == old @revised.rows + [row]
-      and row.date == date
-      and row.number == number
-      and row.was == (old @script).scenes.get(number)?.length
-      and row.now == change.length
-      and row.taken_back == (old self).credit(number) - @credit(number)
+    @changes.entries.last() is some(change)
+      and @changes.entries == old @changes.entries + [change]
+      and change.date == date
+      and change.number == number
+      and change.was == (old @script).scenes.get(number)?.length
+      and change.now == row.length
+      and change.taken_back == (old self).credit(number) - @credit(number)
   }
 
   scene = @script.scenes.get(number)
-  if scene is none and change.length is none { fail Problem.not_in_script }
+  if scene is none and row.length is none { fail Problem.not_in_script }
 
-  row = RevisedScene {
+  change = SceneChange {
     date,
     number,
-    description: if change.description.is_empty() {
+    description: if row.description.is_empty() {
       scene?.description else ""
     } else {
-      change.description
+      row.description
     },
     was: scene?.length,
-    now: change.length,
-    taken_back: max(@credit(number) - (change.length else 0), 0),
+    now: row.length,
+    taken_back: max(@credit(number) - (row.length else 0), 0),
   }
 
-  plus = @revised.plus.checked_add(max(row.growth(), 0)) else fail Problem.too_many_pages
-  less = @revised.less.checked_add(max(-row.growth(), 0)) else fail Problem.too_many_pages
+  plus = @changes.plus.checked_add(max(change.growth(), 0)) else fail Problem.too_many_pages
+  less = @changes.less.checked_add(max(-change.growth(), 0)) else fail Problem.too_many_pages
 
-  @script.revise(number, row.now.map(length => Scene { length, description: row.description }))
-  if row.taken_back > 0 { @credits[number] -= row.taken_back }
-  @revised.plus = plus
-  @revised.less = less
-  @revised.taken_back += row.taken_back
-  @revised.rows.push(row)
+  @script.revise(number, change.now.map(length => Scene {
+    length,
+    description: change.description,
+  }))
+
+  if change.taken_back > 0 { @credits[number] -= change.taken_back }
+  @changes.plus = plus
+  @changes.less = less
+  @changes.taken_back += change.taken_back
+  @changes.entries.push(change)
 }
 
-fn RevisedScene.growth(self) -> Int { (@now else 0) - (@was else 0) }
+fn SceneChange.growth(self) -> Int { (@now else 0) - (@was else 0) }
 
 // Moves on to the next morning.
 fn Ledger.close_day(edit self, today: Day) {
@@ -358,12 +360,12 @@ fn Ledger.close_day(edit self, today: Day) {
 
   // The next report starts from the figures that this day's report gave.
   claim @before_today == (old self).totals(today).so_far
-  claim identical(@script, old @script) and @revised == Revised { was: @script.length }
+  claim identical(@script, old @script) and @changes == ChangeLog { was: @script.length }
 
-  @before_today -= @revised.taken_back
-  @revised = Revised { was: @script.length }
+  @before_today -= @changes.taken_back
+  @changes = ChangeLog { was: @script.length }
   for number, note in today.notes {
-    invariant identical(@script, old @script) and @revised == Revised { was: @script.length }
+    invariant identical(@script, old @script) and @changes == ChangeLog { was: @script.length }
     invariant every other: Text {
       if _rest.has(other) {
         @credit(other) == (old self).credit(other)
@@ -386,7 +388,7 @@ fn Ledger.close_day(edit self, today: Day) {
 }
 
 fn Ledger.record(edit self, number: Str, note: Note) {
-  proved require @revised.taken_back == 0
+  proved require @changes.taken_back == 0
   claim never panics
 
   earned = @earns(number, note.shot)
@@ -446,7 +448,7 @@ pub fn Ledger.totals(self, today: Day) -> Totals {
   claim never panics
   claim result.so_far == entries.sum(entry => credit_tonight(self, today, entry.key))
   claim result.before_today == @before_today
-  claim result.taken_back == @revised.taken_back
+  claim result.taken_back == @changes.taken_back
   claim result.before_today - result.taken_back + result.today == result.so_far
   claim result.so_far + result.remaining == @script.scenes.values().sum(scene => scene.length)
   claim result.today == entries.sum(entry => earned_today(self, today, entry.key))
@@ -456,7 +458,7 @@ pub fn Ledger.totals(self, today: Day) -> Totals {
   proof credits_add_up(self)
   var totals = Totals {
     before_today: @before_today,
-    taken_back: @revised.taken_back,
+    taken_back: @changes.taken_back,
     today: 0,
     so_far: 0,
     remaining: 0,
@@ -465,7 +467,7 @@ pub fn Ledger.totals(self, today: Day) -> Totals {
 
   for number, scene in @script.scenes {
     invariant totals.so_far + _rest.entry_list().sum(entry => @credit(entry.key))
-      == @before_today - @revised.taken_back + totals.today
+      == @before_today - @changes.taken_back + totals.today
     invariant totals.left_in_completed
         + _rest.entry_list().sum(entry => left_in(self, today, entry.key, entry.value.length))
       == shortfall(self, today)

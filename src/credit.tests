@@ -3,7 +3,7 @@ import ./shoot { NoteRow, Notes }
 const monday = time.Date.of(2027, 1, 4) else panic("that's a date")
 
 // Makes a day's notes from rows of the form (scene, eighths shot, whether it was completed).
-fn day_of(rows: [(Str, Eighths, Bool)]) -> Notes {
+fn notes_of(rows: [(Str, Eighths, Bool)]) -> Notes {
   var notes = Notes.new(monday)
   for at, (name, shot, is_complete) in rows {
     notes.add(NoteRow { line: at + 2, name, note: Note { shot, is_complete } })
@@ -20,20 +20,20 @@ fn credited(number: Str, length: Eighths, days: [Notes]) -> Eighths {
 }
 
 test "credit builds up over the days, as far as the scene's length" {
-  days = [day_of([("1", 5, false)]), day_of([]), day_of([("1", 5, false)])]
+  days = [notes_of([("1", 5, false)]), notes_of([]), notes_of([("1", 5, false)])]
   expect credited("1", 19, days) == 10
   expect credited("1", 7, days) == 7
   expect credited("2", 7, days) == 0
 }
 
 test "a scene earns credit on the day that it's completed, and none after" {
-  days = [day_of([("1", 5, true), ("1", 1, false)]), day_of([("1", 5, false)])]
+  days = [notes_of([("1", 5, true), ("1", 1, false)]), notes_of([("1", 5, false)])]
   expect credited("1", 19, days) == 6
 }
 
 test "the largest counts don't overflow" {
   most = Int.max_value()
-  expect credited("1", most, [day_of([("1", most - 1, false)]), day_of([("1", most, true)])])
+  expect credited("1", most, [notes_of([("1", most - 1, false)]), notes_of([("1", most, true)])])
     == most
 }
 
@@ -43,8 +43,8 @@ test "the totals leave out pickups, added scenes and pages beyond a scene's leng
   script.add("2", Scene { length: 4 })
   script.add("3", Scene { length: 8 })
 
-  first = day_of([("1", 16, true), ("2", 3, false)])
-  second = day_of([("1", 3, true), ("2", 3, true), ("2A", 5, true)])
+  first = notes_of([("1", 16, true), ("2", 3, false)])
+  second = notes_of([("1", 3, true), ("2", 3, true), ("2A", 5, true)])
   expect replay(script, [:notes(first)]).totals(second.by_scene(script)) == Totals {
     before_today: 19,
     taken_back: 0,
@@ -58,11 +58,11 @@ test "the totals leave out pickups, added scenes and pages beyond a scene's leng
 // Makes a revision from rows of the form (scene, new length), where none omits the scene.
 fn revised(rows: [(Str, Eighths?)]) -> Event {
   var revision = Revision.new(monday)
-  for at, (number, length) in rows { revision.add(number, Change { line: at + 2, length }) }
+  for at, (number, length) in rows { revision.add(number, RevisionRow { line: at + 2, length }) }
   :revision(revision)
 }
 
-fn worked(notes: [(Str, Eighths, Bool)]) -> Event { :notes(day_of(notes)) }
+fn worked(notes: [(Str, Eighths, Bool)]) -> Event { :notes(notes_of(notes)) }
 
 fn ledger_after(history: [Event]) -> Ledger {
   var script = Script.new()
@@ -75,7 +75,7 @@ test "a cut takes back only the credit beyond the new length" {
   (length, kept) = each((11, 10), (10, 10), (9, 9), (0, 0))
   ledger = ledger_after([worked([("1", 10, false)]), revised([("1", length)])])
   expect ledger.credit("1") == kept
-  expect ledger.before_today == 10 and ledger.revised.taken_back == 10 - kept
+  expect ledger.before_today == 10 and ledger.changes.taken_back == 10 - kept
 }
 
 test "lengthening a scene neither returns credit nor credits earlier pages" {
@@ -91,8 +91,8 @@ test "lengthening a scene neither returns credit nor credits earlier pages" {
 test "a scene that's omitted and added again is still completed, and has nothing else" {
   ledger = ledger_after([worked([("1", 19, true)]), revised([("1", none)]), revised([("1", 8)])])
   expect ledger.script.scenes["1"] == Scene { length: 8, description: "" }
-  expect ledger.revised.rows.map(row => row.description) == ["INT. KITCHEN", ""]
-  expect ledger.totals(day_of([("1", 8, false)]).by_scene(ledger.script)) == Totals {
+  expect ledger.changes.entries.map(change => change.description) == ["INT. KITCHEN", ""]
+  expect ledger.totals(notes_of([("1", 8, false)]).by_scene(ledger.script)) == Totals {
     before_today: 19,
     taken_back: 19,
     today: 0,
@@ -105,14 +105,14 @@ test "a scene that's omitted and added again is still completed, and has nothing
 test "the next day starts from the revised figures, and has no revisions of its own" {
   ledger =
     ledger_after([worked([("1", 10, false)]), revised([("1", 6)]), worked([("2", 1, false)])])
-  expect ledger.before_today == 7 and ledger.revised == Revised { was: 10 }
+  expect ledger.before_today == 7 and ledger.changes == ChangeLog { was: 10 }
 }
 
 test "a part is credited to its scene, up to its length, and leaves it open" {
-  days = [day_of([("4PT1", 5, true)]), day_of([("4 PT 2", 5, true), ("4PT1", 2, false)])]
+  days = [notes_of([("4PT1", 5, true)]), notes_of([("4 PT 2", 5, true), ("4PT1", 2, false)])]
   expect credited("4", 19, days) == 12
   expect credited("4", 7, days) == 7
-  expect credited("4", 19, [day_of([("4", 1, true)])] + days) == 1
+  expect credited("4", 19, [notes_of([("4", 1, true)])] + days) == 1
 }
 
 test "a name is a part only on the days when the script has its scene, and not the name" {

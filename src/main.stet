@@ -14,13 +14,13 @@ import ./warnings
 data Options {
   shoot: cli.File,   // the folder with production.txt, breakdown.csv, notes/ and any revisions/
   date: time.Date?,  // the day to report on, if not the latest with notes
-  review: Bool,      // open the draft in your editor first (needs --out)
+  wants_edit: Bool,  // open the draft in your editor first (needs --out)
   preview: Bool,     // write only the report's text, and no email
   out: cli.File?,    // save to this file, and don't print
-} where not review or out is not none, "--edit needs --out, since the editor uses the screen"
+} where not wants_edit or out is not none, "--edit needs --out, since the editor uses the screen"
 
 Options is cli.Cli {
-  shoot as "SHOOT", date as "--date YYYY-MM-DD", review as "-e --edit", out as "-o --out"
+  shoot as "SHOOT", date as "--date YYYY-MM-DD", wants_edit as "-e --edit", out as "-o --out"
 }
 
 // The ways that a run can fail. Each one holds the message for the user.
@@ -40,12 +40,12 @@ fn read_shoot(options: Options) -> (Production, Reading) {
 }
 
 fn check_out(out: cli.File, options: Options) {
-  if options.review and io.is_same_file(out.path(), "/dev/stdout") {
-    fail folder.BadFile { message: "--edit needs --out to be a file, and not standard output" }
+  if options.wants_edit and io.is_same_file(out.path(), "/dev/stdout") {
+    fail Failure.bad_input("--edit needs --out to be a file, and not standard output")
   }
 
   if folder.is_input(options.shoot.path(), out.path()) {
-    fail folder.BadFile { message: "{out.text()}: --out can't be among the files that are read" }
+    fail Failure.bad_input("{out.text()}: --out can't be among the files that are read")
   }
 }
 
@@ -82,7 +82,7 @@ spec fn is_generated(draft: Draft) -> Bool {
 }
 
 spec fn is_final(draft: Draft, options: Options) -> Bool {
-  if options.review {
+  if options.wants_edit {
     last review.in_editor returned reviewed and draft == reviewed.draft
   } else {
     is_generated(draft)
@@ -99,11 +99,11 @@ fn run(options: Options) {
   claim before Report.body(report) { is_as_read(report) }
 
   // With --edit, nothing is written unless the review was finished.
-  claim before write_output(_, _) { not options.review or review.in_editor returned _ }
+  claim before write_output(_, _) { not options.wants_edit or review.in_editor returned _ }
 
   // The user is warned just when the review changed nothing.
   claim (warnings.warn_of_unchanged_draft called)
-    == (options.review and last review.in_editor returned reviewed and reviewed.is_unchanged)
+    == (options.wants_edit and last review.in_editor returned reviewed and reviewed.is_unchanged)
 
   // The report goes to the editor, and what comes back goes into the email.
   claim before review.in_editor(shown) { is_generated(shown) }
@@ -120,7 +120,7 @@ fn run(options: Options) {
   claim before write_output(_, text) {
     if not options.preview {
       last email.write returned text
-    } else if options.review {
+    } else if options.wants_edit {
       last review.in_editor returned reviewed and text == reviewed.draft.body
     } else {
       last Report.body returned text
@@ -137,16 +137,17 @@ fn run(options: Options) {
   }
 
   (production, reading) = read_shoot(options) catch e {
-    fail Failure.bad_input(match e {
-      folder.BadFile(bad) => bad.message
-      io.Error(unread) => unread.unquoted()
-    })
+    fail match e {
+      folder.BadFile(bad) => Failure.bad_input(bad.message)
+      io.Error(unread) => Failure.bad_input(unread.unquoted())
+      Failure(bad_option) => bad_option
+    }
   }
 
   for warning in reading.warnings { warnings.warn(warning) }
 
   var draft = Draft { subject: reading.report.subject(), body: reading.report.body() }
-  if options.review {
+  if options.wants_edit {
     reviewed = review.in_editor(draft) catch e {
       if e is review.Abandoned(:not_utf8(text) | :has_recipients(text)) { print_lost_draft(text) }
       fail Failure.abandoned(match e {
@@ -161,7 +162,7 @@ fn run(options: Options) {
 
   output = if options.preview { draft.body } else { email.write(production, draft) }
   write_output(options.out?.path(), output) catch e {
-    if options.review { print_lost_draft(review.to_text(draft)) }
+    if options.wants_edit { print_lost_draft(review.to_text(draft)) }
     fail Failure.write_failed(e.unquoted())
   }
 }

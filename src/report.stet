@@ -1,7 +1,7 @@
 // The words of the report. It has no columns, since mail is mostly read in a proportional font.
 import time
 import zone
-import ./credit { Ledger, RevisedScene }
+import ./credit { Ledger, SceneChange }
 import ./pages { Eighths }
 import ./shoot { Day, Note, SceneNumber }
 
@@ -22,7 +22,7 @@ pub fn Report.body(self) -> Text {
   // The report ends with the totals, any revisions and then each of the three lists.
   spec totals = "\n{@page_totals()}\n{@scene_totals()}"
   spec lists = "\n{@listing(:scenes)}\n{@listing(:added)}\n{@listing(:pickups)}"
-  claim if @ledger.revised.rows.is_empty() {
+  claim if @ledger.changes.entries.is_empty() {
     result.ends_with(totals + lists)
   } else {
     result.ends_with(totals + "\n{@revisions()}" + lists)
@@ -31,7 +31,7 @@ pub fn Report.body(self) -> Text {
   date = zone.format("%A %-d %B %Y", @date.start_of_day())
   var text = "{@title}\nDaily progress report\nDay {@day_number}, {date}\n"
   text.add("\n{@page_totals()}\n{@scene_totals()}")
-  if not @ledger.revised.rows.is_empty() { text.add("\n{@revisions()}") }
+  if not @ledger.changes.entries.is_empty() { text.add("\n{@revisions()}") }
   for section in Section.all { text.add("\n{@listing(section)}") }
   text
 }
@@ -144,31 +144,32 @@ fn Report.scene_totals(self) -> Text {
 }
 
 fn Report.revisions(self) -> Text {
-  // Each sum is beside its own word. Then there's one entry for each row, and nothing else.
-  spec sums = "was {pages.show(@ledger.revised.was)}, plus {pages.show(@ledger.revised.plus)}, "
-    + "less {pages.show(@ledger.revised.less)}, now {pages.show(@ledger.script.length)}"
+  // Each sum is beside its own word. Then there's one entry for each change, and nothing else.
+  spec sums = "was {pages.show(@ledger.changes.was)}, plus {pages.show(@ledger.changes.plus)}, "
+    + "less {pages.show(@ledger.changes.less)}, now {pages.show(@ledger.script.length)}"
   claim result
     == "SCRIPT REVISIONS\nScript {sums}.\n"
-      + @ledger.revised.rows.flat_map(row => revision_entry(row).bytes)
+      + @ledger.changes.entries.flat_map(change => revision_entry(change).bytes)
 
-  revised = @ledger.revised
+  changes = @ledger.changes
   var text = "SCRIPT REVISIONS\n"
-    + "Script was {pages.show(revised.was)}, plus {pages.show(revised.plus)}, "
-    + "less {pages.show(revised.less)}, now {pages.show(@ledger.script.length)}.\n"
-  for row in revised.rows { text.add(revision_entry(row)) }
+    + "Script was {pages.show(changes.was)}, plus {pages.show(changes.plus)}, "
+    + "less {pages.show(changes.less)}, now {pages.show(@ledger.script.length)}.\n"
+  for change in changes.entries { text.add(revision_entry(change)) }
   text
 }
 
-fn revision_entry(row: RevisedScene) -> Text {
-  change = match (row.was, row.now) {
-    (some(was), some(now)) => "Revised on {row.date}, from {pages.show(was)} to {pages.show(now)}."
-    (some(was), none) => "Omitted on {row.date}, was {pages.show(was)}."
-    (none, some(now)) => "Added on {row.date}, at {pages.show(now)}."
-    (none, none) => panic("a RevisedScene has at least one length")
+fn revision_entry(change: SceneChange) -> Text {
+  summary = match (change.was, change.now) {
+    (some(was), some(now)) =>
+      "Revised on {change.date}, from {pages.show(was)} to {pages.show(now)}."
+    (some(was), none) => "Omitted on {change.date}, was {pages.show(was)}."
+    (none, some(now)) => "Added on {change.date}, at {pages.show(now)}."
+    (none, none) => panic("a SceneChange has at least one length")
   }
 
-  loss = if row.taken_back > 0 { " Taken back: {pages.show(row.taken_back)}." } else { "" }
-  "{heading_of(row.number, row.description)}\n  {change}{loss}\n"
+  loss = if change.taken_back > 0 { " Taken back: {pages.show(change.taken_back)}." } else { "" }
+  "{heading_of(change.number, change.description)}\n  {summary}{loss}\n"
 }
 
 fn Report.listing(self, section: Section) -> Text {

@@ -71,7 +71,7 @@ pub fn in_editor(draft: Draft) -> Reviewed {
   shown = to_text(draft).replace("\u{fffd}", "?")
   match user.any_editor(shown, io.temp_folder(), ".txt") {
     :saved(text) if is_garbled(text) => fail Abandoned.not_utf8(text.replace("\u{0}", ""))
-    :saved(text) if begins_with_recipients(input.plain_text(text).lines()) =>
+    :saved(text) if first_paragraph_has_recipient(input.plain_text(text).lines()) =>
       fail Abandoned.has_recipients(text)
     :saved(text) => Reviewed {
       draft: from_text(text, draft.subject) else fail Abandoned.emptied,
@@ -93,7 +93,7 @@ pub fn to_text(draft: Draft) -> Text {
 // UTF-16 can pass for UTF-8, but with a NUL beside each plain letter.
 fn is_garbled(saved: Str) -> Bool { saved.contains("\u{fffd}") or saved.contains("\u{0}") }
 
-fn begins_with_recipients(lines: [Str]) -> Bool {
+fn first_paragraph_has_recipient(lines: [Str]) -> Bool {
   claim result == has_recipient_at_the_top(lines)
 
   start = lines.find_where(line => not line.is_blank()) else return false

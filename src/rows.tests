@@ -126,7 +126,7 @@ fn eighths_in(text: Str, kind: Kind) -> List<Text> {
   match kind {
     :breakdown =>
       sheets.read_breakdown(text).scenes.map((number, scene) => "{number}={scene.length}")
-    :revision => revision_of(text).changes.map((number, row) => "{number}={row.length else -1}")
+    :revision => revision_of(text).rows.map((number, row) => "{number}={row.length else -1}")
     :notes => day_of(text).notes.map((number, note) => "{number}={note.shot}")
   }
 }

@@ -4,7 +4,7 @@ import unicode
 import ./input { Mistake }
 import ./pages { Eighths }
 import ./rows { Row }
-import ./shoot { Change, Note, NoteRow, Notes, Revision, Scene, SceneNumber, Script }
+import ./shoot { RevisionRow, Note, NoteRow, Notes, Revision, Scene, SceneNumber, Script }
 
 // The text has no ditto mark, going by the separator that it was read with.
 spec fn has_no_dittos(text: Str) -> Bool {
@@ -51,13 +51,13 @@ pub fn read_revision(text: Str, date: time.Date) -> Revision {
   var revision = Revision.new(date)
   for row in sheet.read_rows() {
     number = scene_number(row)
-    change = Change {
+    revision_row = RevisionRow {
       line: row.line,
       length: new_length(row),
       description: row.cell("description"),
     }
 
-    revision.add(number, change) catch problem { fail row.mistake(problem.message) }
+    revision.add(number, revision_row) catch problem { fail row.mistake(problem.message) }
   }
 
   revision

@@ -157,15 +157,15 @@ test "a revision gives new lengths, or omits scenes, in the order of its rows" {
       "Eighths;Scene;Description\n24;4;EXT. ROAD\n{omit};1\n\n0;2a\n",
     )
   )
-  expect revision.changes.keys() == ["4", "1", "2A"]
-  expect revision.changes.values() == [
-    Change { line: 2, length: 24, description: "EXT. ROAD" },
-    Change { line: 3, length: none },
-    Change { line: 5, length: 0 },
+  expect revision.rows.keys() == ["4", "1", "2A"]
+  expect revision.rows.values() == [
+    RevisionRow { line: 2, length: 24, description: "EXT. ROAD" },
+    RevisionRow { line: 3, length: none },
+    RevisionRow { line: 5, length: 0 },
   ]
 }
 
-test "a revision may have no rows" { expect revision_of("scene,pages\n").changes.is_empty() }
+test "a revision may have no rows" { expect revision_of("scene,pages\n").rows.is_empty() }
 
 test "a revision can't list a scene twice" {
   expect revision_mistake("scene,pages\n4a,{each("1", "omit")}\n4A,{each("2", "omit")}")
@@ -216,5 +216,5 @@ test "whatever can be read as a day's notes is never taken for a revision" (
   expect revision_mistake(sheet) is some(mistake) and mistake.message.contains("a day's notes")
 
   // Under any other heading, that column is ignored.
-  expect revision_of(sheet.replace(word, "{word}d")).changes.size == rows.size
+  expect revision_of(sheet.replace(word, "{word}d")).rows.size == rows.size
 }

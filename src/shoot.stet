@@ -32,7 +32,7 @@ pub type Notes {
 
 pub data BadNotes { date: time.Date, mistake: Mistake }
 
-// One note for each scene that was worked on, in the order that they were first noted.
+// A day's notes gathered by scene, in the order that the scenes were first noted.
 pub type Day {
   pub readonly notes: Map<SceneNumber, Note>,
   // The scenes of the parts that said "yes".
@@ -41,18 +41,18 @@ pub type Day {
   claim every number, _ in @notes { not names_a_total(number) }
 
 // A row of a revision. It has no length if it omits its scene.
-pub data Change { line: Int, length: Eighths?, description: Text = "" }
+pub data RevisionRow { line: Int, length: Eighths?, description: Text = "" }
 
-// The scenes that change at the start of a date, in the order of its file.
-pub type Revision { pub readonly date: time.Date, pub readonly changes: Map<SceneNumber, Change> }
-  claim every number, _ in @changes { not names_a_total(number) }
+// A revision as it was written, in the order of its file. It applies from the start of its date.
+pub type Revision { pub readonly date: time.Date, pub readonly rows: Map<SceneNumber, RevisionRow> }
+  claim every number, _ in @rows { not names_a_total(number) }
 
 // A shoot's history is a list of these, in order of date. A date's revision comes before its notes.
 pub type Event = revision(Revision) | notes(Notes)
 
 pub table Problem | message: Str {
   repeated_scene  | "this scene is already in the breakdown"
-  repeated_change | "this scene is already in this revision"
+  repeated_row    | "this scene is already in this revision"
   not_in_script   | "this scene can't be omitted, since the script doesn't have it at this date"
   too_many_pages  | "there are too many pages to add up"
 }
@@ -125,18 +125,18 @@ pub fn before_pt(name: Str) -> Str? {
   (try unnumbered.strip_suffix("PT")).trim_suffix(" ")
 }
 
-pub fn Revision.new(date: time.Date) -> Revision { Revision { date, changes: Map() } }
+pub fn Revision.new(date: time.Date) -> Revision { Revision { date, rows: Map() } }
 
-pub fn Revision.add(edit self, number: Str, take change: Change) {
+pub fn Revision.add(edit self, number: Str, take row: RevisionRow) {
   proved require not names_a_total(number)
-  claim fails == (old @changes).has(number)
-  claim if succeeds { @changes.get(number) == change }
+  claim fails == (old @rows).has(number)
+  claim if succeeds { @rows.get(number) == row }
   claim every other: Text {
-    other == number or @changes.get(other) == (old @changes).get(other)
+    other == number or @rows.get(other) == (old @rows).get(other)
   }
 
-  if @changes.has(number) { fail Problem.repeated_change }
-  @changes[number] = change
+  if @rows.has(number) { fail Problem.repeated_row }
+  @rows[number] = row
 }
 
 pub fn Notes.new(date: time.Date, may_hide_remarks: Bool = false) -> Notes {
