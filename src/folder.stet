@@ -3,8 +3,8 @@
 import file_details
 import io
 import time
-import ./credit
 import ./input { Mistake }
+import ./ledger { BadRevision, replay }
 import ./production { Production }
 import ./report { Report }
 import ./sheets
@@ -65,7 +65,7 @@ pub fn read_report(shoot: Path, title: Str, wanted: time.Date?) -> Reading {
       and identical(todays_script, result.report.ledger.script)
       and identical(result.report.today, today)
       and last read_script(shoot) returned script
-      and last credit.replay(breakdown, replayed) returned ledger
+      and last replay(breakdown, replayed) returned ledger
       and identical(breakdown, script)
       and identical(replayed, history)
       and identical(result.report.ledger, ledger)
@@ -79,9 +79,9 @@ pub fn read_report(shoot: Path, title: Str, wanted: time.Date?) -> Reading {
 
   revisions = revisions_up_to(shoot, date)
   history = read_history(shoot, dates[..dates.size - 1], revisions)
-  ledger = credit.replay(script, history) catch e {
+  ledger = replay(script, history) catch e {
     fail match e {
-      credit.BadRevision(bad) => mistake_in_dated(shoot, :revision, bad.date, bad.mistake)
+      BadRevision(bad) => mistake_in_dated(shoot, :revision, bad.date, bad.mistake)
       BadNotes(bad) => mistake_in_dated(shoot, :notes, bad.date, bad.mistake)
     }
   }

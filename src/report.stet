@@ -1,7 +1,7 @@
 // The words of the report. It has no columns, since mail is mostly read in a proportional font.
 import time
 import zone
-import ./credit { Ledger, SceneChange }
+import ./ledger { Ledger, SceneChange, earned_today }
 import ./pages { Eighths }
 import ./shoot { Day, Note, SceneNumber }
 
@@ -55,7 +55,7 @@ pub proof fn each_scene_is_listed_once(report: Report, number: Text) {
 
 // The credit on a scene's line. A scene that isn't in the script has none.
 spec fn line_credit(report: Report, number: Str) -> Int {
-  credit.earned_today(report.ledger, report.today, number)
+  earned_today(report.ledger, report.today, number)
 }
 
 // The lines of today's scenes add up to the day's total, so no credit goes unlisted.
@@ -71,7 +71,7 @@ pub proof fn lines_add_up_to_today(report: Report) {
     entries,
     (number, entry) => if number == entry.key { line_credit(report, number) } else { 0 },
     number => line_credit(report, number),
-    entry => credit.earned_today(report.ledger, report.today, entry.key),
+    entry => earned_today(report.ledger, report.today, entry.key),
   )
 }
 

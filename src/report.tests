@@ -1,3 +1,4 @@
+import ./ledger { replay }
 import ./sheets
 import ./shoot { Event }
 
@@ -12,7 +13,7 @@ const breakdown = """
 const tuesday = time.Date.of(2027, 1, 5) else panic("that's a date")
 
 fn report_from(script: Str, history: [Event], today: Str) -> Report {
-  ledger = credit.replay(sheets.read_breakdown(script), history)
+  ledger = replay(sheets.read_breakdown(script), history)
   Report {
     title: "The Long Way Home",
     date: tuesday,
