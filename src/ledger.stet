@@ -71,15 +71,17 @@ pub fn replay(take breakdown: Script, history: [Event]) -> Ledger {
   claim if succeeds { result.follows(old breakdown, history) }
   claim if succeeds { listed(result.changes) == newly_revised(history) }
 
-  // A shoot with no revisions has none to report, and is refused only for too many pages in a day.
-  claim if every event in history { event is :notes(_) } {
-    if succeeds {
-      result.changes.entries.is_empty() and identical(result.script, old breakdown)
-    } else {
-      any event in history {
-        event is :notes(notes) and any number: Text {
-          shoot.shot_of(number, notes.rows, old breakdown) > Int.max_value()
-        }
+  // Only a revision changes the script, or gives the report a change to list.
+  spec is_all_notes = every event in history { event is :notes(_) }
+  claim if is_all_notes and succeeds {
+    identical(result.script, old breakdown) and result.changes.entries.is_empty()
+  }
+
+  // Notes alone are refused only if a scene's pages in one day are too many to add up.
+  claim if is_all_notes and fails {
+    any event in history {
+      event is :notes(notes) and any number: Text {
+        shoot.shot_of(number, notes.rows, old breakdown) > Int.max_value()
       }
     }
   }

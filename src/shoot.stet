@@ -210,8 +210,8 @@ pub fn Notes.by_scene(self, script: Script) -> Day {
   day
 }
 
-// Notes that have no parts are gathered by their names alone, as if there were no script to ask.
-pub proof fn other_notes_ignore_the_script(number: Str, rows: [NoteRow], script: Script) {
+// On a day with no parts, a scene's pages and its "yes" come from just the rows that name it.
+pub proof fn plain_rows_count_for_their_own_scene(number: Str, rows: [NoteRow], script: Script) {
   require every row in rows { script.scene_of_part(row.name) is none }
   claim shot_of(number, rows, script)
     == rows.filter(row => row.name == number).sum(row => row.note.shot)
