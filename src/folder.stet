@@ -11,6 +11,7 @@ import ./sheets
 import ./shoot { BadNotes, Event, Notes, Script }
 import ./warnings
 
+// What comes of reading a shoot's folder.
 pub data Reading { report: Report, warnings: List<Text> }
 
 pub data BadFile { message: Text }

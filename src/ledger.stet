@@ -4,7 +4,7 @@ import time
 import ./credit { credit_after, length_after, was_completed }
 import ./input { Mistake }
 import ./pages { Eighths }
-import ./shoot { RevisionRow, Day, Event, Note, Problem, Revision, Scene, SceneNumber, Script }
+import ./shoot { Day, Event, Note, Problem, Revision, RevisionRow, Scene, SceneNumber, Script }
 
 // Where the shoot stands on the morning of a day, before anything is shot.
 pub type Ledger {

@@ -4,7 +4,7 @@ import unicode
 import ./input { Mistake }
 import ./pages { Eighths }
 import ./rows { Row }
-import ./shoot { RevisionRow, Note, NoteRow, Notes, Revision, Scene, SceneNumber, Script }
+import ./shoot { Note, NoteRow, Notes, Revision, RevisionRow, Scene, SceneNumber, Script }
 
 // The text has no ditto mark, going by the separator that it was read with.
 spec fn has_no_dittos(text: Str) -> Bool {
