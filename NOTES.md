@@ -93,7 +93,7 @@ These are the ones that neither SPEC.md nor README.md gives.
 - A draft with a `To:`, `Cc:` or `Bcc:` line in its first paragraph is refused with `--preview` too.
   A line of only spaces is blank. One that's indented, or has a space before its colon, is text.
 - The sign of a draft that isn't UTF-8 is a NUL or a replacement character (U+FFFD), even a pasted
-  one, so the editor is shown "?" for any U+FFFD in the report. Such a draft is printed on standard
-  error without its accents.
+  one, so the editor is shown "?" for any U+FFFD in the report. Such a draft is refused, and printed
+  without its accents.
 - If the editor fails after saving, the message says where the changes are. If the email can't be
-  saved after an edit, the draft is printed on standard error.
+  saved after an edit, the draft is printed on standard error, as a refused one is.

@@ -10,7 +10,8 @@ pub const production_txt = """
   To: lee@example.com
   """
 
-// Runs `scene` on a machine whose folder film/ has production.txt and these files, and no others.
+// Runs `scene` on a machine whose folder film/ has just these files, and the usual production.txt
+// unless they include their own.
 pub fn with_shoot(files: [(Str, Str)], scene: fn()) {
   all_files = [("production.txt", production_txt)] + files
   placed = all_files.map(((name, text)) => ("film/{name}", text))
